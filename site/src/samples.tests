@@ -1,5 +1,6 @@
 // A small courtyard that's easy to work out by hand.
 import ./courtyard { Courtyard, Neighbor, Sheet }
+import ./crossing { Crossing }
 import ./note { Note }
 import ./routine { Routine }
 import ./sight { Cloth, Cone, Point }
@@ -18,4 +19,8 @@ pub const left_sheet = Sheet { cloth: Cloth { left: 400, top: 270, right: 600, b
 // The words' middles are 16 to each side of their pegs.
 pub fn yard(neighbors: [Neighbor], sheets: [Sheet]) -> Courtyard {
   Courtyard { neighbors, sheets, upper_note: Note("dove song"), lower_note: Note("good soup") }
+}
+
+pub fn run(edit crossing: Crossing, is_hauling: Bool, ticks: Int) {
+  for _ in 0..ticks { crossing.tick(is_hauling) }
 }

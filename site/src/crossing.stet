@@ -1,0 +1,104 @@
+// One try at hauling the notes across, a tick at a time, with a record of every word that's read.
+import ./cast { Resident }
+import ./courtyard { Courtyard, Neighbor }
+import ./line { Hauled, Strand }
+import ./note { Word }
+import ./routine { Phase }
+
+// Each word takes a neighbor this long, so a quick dash gives less away than a long wait.
+pub const reading_ticks = 18
+
+pub data Glimpse {
+  reader: Neighbor,
+  strand: Strand,
+  word: Word,
+  hauled: Hauled,
+  phase: Phase,
+  elapsed: Int,
+}
+
+// The word is in the note, and its reader lives here and could see it.
+spec fn is_genuine(glimpse: Glimpse, courtyard: Courtyard) -> Bool {
+  spot = glimpse.word.spot(glimpse.strand, glimpse.hauled)
+  courtyard.neighbors.has(glimpse.reader)
+    and courtyard.note(glimpse.strand).words.has(glimpse.word)
+    and courtyard.can_see(glimpse.reader, spot, glimpse.phase)
+}
+
+pub type Crossing {
+  pub readonly courtyard: Courtyard,
+  pub readonly hauled: Hauled = 0,
+  pub readonly phase: Phase = 0,
+  // Ticks since the first haul. Watching the neighbors beforehand costs nothing.
+  pub readonly elapsed: Int = 0,
+  pub readonly glimpses: List<Glimpse> = [],
+}
+  claim every glimpse in @glimpses { is_genuine(glimpse, @courtyard) }
+
+pub fn Crossing.new(take courtyard: Courtyard, phase: Phase = 0) -> Crossing {
+  Crossing { courtyard, phase }
+}
+
+pub fn Crossing.has_arrived(self) -> Bool { @hauled == line.travel }
+
+pub fn Crossing.is_unseen(self, strand: Strand) -> Bool {
+  not @glimpses.any(glimpse => glimpse.strand == strand)
+}
+
+pub fn Crossing.was_read(self, strand: Strand, word: Word) -> Bool {
+  @glimpses.any(glimpse => glimpse.strand == strand and glimpse.word == word)
+}
+
+// The last thing that this resident read, if that was less than `ticks` ago.
+pub fn Crossing.recent_glimpse(self, who: Resident, ticks: Int) -> Glimpse? {
+  @glimpses.last_where(glimpse => glimpse.reader.who == who and @elapsed - glimpse.elapsed < ticks)
+}
+
+spec fn is_now(glimpse: Glimpse, crossing: Crossing) -> Bool {
+  glimpse.hauled == crossing.hauled and glimpse.phase == crossing.phase
+}
+
+pub fn Crossing.tick(edit self, is_hauling: Bool) {
+  claim @hauled == min(old @hauled + (if is_hauling { line.pace } else { 0 }), line.travel)
+  claim identical(@courtyard, old @courtyard)
+
+  // Nothing is forgotten, and whatever's new was seen where the line is now, at this very tick.
+  claim every glimpse in old @glimpses { @glimpses.has(glimpse) }
+  claim every glimpse in @glimpses { (old @glimpses).has(glimpse) or is_now(glimpse, self) }
+
+  if @has_arrived() { return }
+  if is_hauling { @hauled = min(@hauled + line.pace, line.travel) }
+  if @hauled > 0 { @elapsed += 1 }
+  @phase = routine.after(@phase, 1)
+
+  for index in 0..@courtyard.neighbors.size {
+    invariant every glimpse in old @glimpses { @glimpses.has(glimpse) }
+    invariant every glimpse in @glimpses { (old @glimpses).has(glimpse) or is_now(glimpse, self) }
+
+    if @glance(@courtyard.neighbors[index]) is some(glimpse) { @glimpses.push(glimpse) }
+  }
+}
+
+// Of the words in view that nobody has read yet, the widest catches the eye.
+fn Crossing.glance(self, reader: Neighbor) -> Glimpse? {
+  proved require @courtyard.neighbors.has(reader)
+  claim if result is some(glimpse) { is_genuine(glimpse, @courtyard) and is_now(glimpse, self) }
+
+  if @recent_glimpse(reader.who, reading_ticks) is not none { return none }
+
+  var best: Glimpse? = none
+  for strand in Strand.all {
+    invariant if best is some(seen) { is_genuine(seen, @courtyard) and is_now(seen, self) }
+
+    for word in @courtyard.note(strand).words {
+      invariant if best is some(seen) { is_genuine(seen, @courtyard) and is_now(seen, self) }
+
+      if not @courtyard.can_see(reader, word.spot(strand, @hauled), @phase) { continue }
+      if @was_read(strand, word) { continue }
+      if best is some(other) and other.word.width >= word.width { continue }
+      best = Glimpse { reader, strand, word, hauled: @hauled, phase: @phase, elapsed: @elapsed }
+    }
+  }
+
+  best
+}

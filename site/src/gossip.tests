@@ -1,0 +1,20 @@
+import ./courtyard { Neighbor }
+import ./samples { bruna, run, yard }
+
+test "two neighbors who look at once each bring their own words" {
+  var crossing = Crossing(yard([bruna, Neighbor { ..bruna, who: :nino }], []), phase: 360)
+  run(edit crossing, true, 210)
+  expect rumor(crossing).is_empty()
+
+  run(edit crossing, false, 300)
+  scraps = rumor(crossing)
+  expect scraps.map(it => it.text) == ["dove", "song", "good", "soup"]
+  expect told_by(scraps, :nino).map(it => it.text) == ["song", "soup"]
+  expect told_by(scraps, :pia).is_empty()
+}
+
+test "a word loses its punctuation, and nothing else" {
+  spoken =
+    ["me?", "Yes!", "dear,", "aunt's", "I"].map(text => Scrap { text, teller: :pia }.spoken())
+  expect spoken == ["me", "Yes", "dear", "aunt's", "I"]
+}
