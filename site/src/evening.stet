@@ -1,0 +1,17 @@
+// Evenings are numbered from 1. This is the page's only source of courtyards.
+import ./planner
+import ./safety { Checked }
+import ./story { Chapter }
+
+pub data Evening { number: Int, title: Text, hint: Text, checked: Checked }
+
+// A constant is worked out at build time, so a chapter with no safe crossing stops the build.
+const courtship =
+  List.filled_by(story.chapters.size, index => stage(story.chapters[index], index + 1))
+
+fn stage(chapter: Chapter, number: Int) -> Evening {
+  checked = planner.solve(chapter.courtyard) else panic("a chapter has no safe crossing")
+  Evening { number, title: chapter.title, hint: chapter.hint, checked }
+}
+
+pub fn Evening.new(number: Int) -> Evening { courtship[number - 1] }

@@ -1,0 +1,163 @@
+// The nine evenings of the courtship, each laid out by hand to teach one thing.
+import ./building { hang, neighbor, shutters }
+import ./courtyard { Courtyard }
+import ./note { Note }
+import ./routine { Swing, second }
+
+pub data Chapter { title: Text, hint: Text, courtyard: Courtyard }
+
+pub const chapters: List<Chapter> = [
+  sock,
+  ransom,
+  figs,
+  dance,
+  shoes,
+  mother,
+  confession,
+  question,
+  answer,
+]
+
+const sock = Chapter {
+  title: "The Sock",
+  hint: "Haul while her shutters are closed. Let go behind the sheet before they open.",
+  courtyard: Courtyard {
+    neighbors: [neighbor(:bruna, :upstairs, 600, (270, 930), shutters(6s, open_for: 2.2s))],
+    sheets: [hang(:long_sheet, 600, 170)],
+    upper_note: Note("I have stolen / your sock. / Want it back?"),
+    lower_note: Note("I confess. I / dropped my sock / on purpose."),
+  },
+}
+
+const ransom = Chapter {
+  title: "The Ransom",
+  hint: "Two neighbors take turns. The dial by each window shows when it will open.",
+  courtyard: Courtyard {
+    neighbors: [
+      neighbor(:bruna, :upstairs, 450, (245, 680), shutters(6s)),
+      neighbor(:baker, :upstairs, 750, (520, 955), shutters(6s, opens_at: 1s)),
+    ],
+    sheets: [hang(:long_sheet, 450, 120), hang(:long_sheet, 750, 120)],
+    upper_note: Note("Then I shall / hold it for / ransom. Figs!"),
+    lower_note: Note("Your singing / has murdered / all my sleep."),
+  },
+}
+
+const figs = Chapter {
+  title: "The Figs",
+  hint: "A small towel near a window casts a wide shadow. Shade is as safe as cloth.",
+  courtyard: Courtyard {
+    neighbors: [neighbor(:anselmo, :downstairs, 600, (260, 940), shutters(6s, open_for: 2.6s))],
+    sheets: [hang(:low_towel, 600, 84)],
+    upper_note: Note("Those figs were / sinful. Send / nine more."),
+    lower_note: Note("I robbed the / bishop's tree. / No regrets."),
+  },
+}
+
+const dance = Chapter {
+  title: "The Dance",
+  hint: "Little Nino peeks often, but never for long. Hop from sheet to sheet.",
+  courtyard: Courtyard {
+    neighbors: [
+      neighbor(:nino, :upstairs, 600, (260, 940), shutters(3s, open_for: 1.3s)),
+      neighbor(:baker, :downstairs, 900, (800, 940), shutters(4s, opens_at: 0.5s)),
+    ],
+    sheets: [
+      hang(:short_sheet, 460, 100), hang(:long_sheet, 600, 104), hang(:long_sheet, 745, 110),
+    ],
+    upper_note: Note("Meet me behind / the chapel / at midnight."),
+    lower_note: Note("Be warned. I / dance like a / drunken goat."),
+  },
+}
+
+const shoes = Chapter {
+  title: "The Ruined Shoes",
+  hint: "The Colonel sweeps his spyglass to and fro. Hide, and let it pass over you.",
+  courtyard: Courtyard {
+    neighbors: [
+      neighbor(:colonel, :upstairs, 600, (260, 420), shutters(12s, open_for: 9s), sweep: Swing {
+        distance: 520,
+      }),
+    ],
+    sheets: [hang(:long_sheet, 600, 130)],
+    upper_note: Note("You ruined my / shoes. Please / do it again."),
+    lower_note: Note("I buried my / nose in your / jasmine scarf."),
+  },
+}
+
+const mother = Chapter {
+  title: "Mother Suspects",
+  hint: "Widow Pia hardly blinks, but someone is reeling a sheet along. Travel with it.",
+  courtyard: Courtyard {
+    neighbors: [
+      neighbor(:pia, :upstairs, 750, (630, 870), shutters(12s, opens_at: 3s, open_for: 11s)),
+    ],
+    sheets: [hang(:long_sheet, 675, 116, drift: Swing { distance: 150 })],
+    upper_note: Note("Mother knows. / She says I smile / at the laundry."),
+    lower_note: Note("The doctor says / my fever is / incurable. Good."),
+  },
+}
+
+const confession = Chapter {
+  title: "The Confession",
+  hint: "What hides you from upstairs may not hide you from downstairs.",
+  courtyard: Courtyard {
+    neighbors: [
+      neighbor(:bruna, :upstairs, 450, (250, 640), shutters(6s, open_for: 2.5s)),
+      neighbor(:baker, :downstairs, 750, (540, 960), shutters(6s, opens_at: 1.5s, open_for: 2.5s)),
+    ],
+    sheets: [hang(:high_towel, 440, 66), hang(:low_towel, 755, 70), hang(:long_sheet, 600, 140)],
+    upper_note: Note("I am shameless / and I love you. / Burn this."),
+    lower_note: Note("Guilty secret. / I have loved you / since the sock."),
+  },
+}
+
+const question = Chapter {
+  title: "The Question",
+  hint: "Word has got round. Watch for a while first: the clock waits for your first haul.",
+  courtyard: Courtyard {
+    neighbors: [
+      neighbor(:pia, :upstairs, 300, (330, 560), shutters(6s, open_for: 3.5s)),
+      neighbor(:anselmo, :upstairs, 900, (640, 870), shutters(4s, opens_at: 1s)),
+      neighbor(
+        :colonel,
+        :downstairs,
+        600,
+        (300, 420),
+        shutters(12s, opens_at: 2s, open_for: 9s),
+        sweep: Swing { distance: 480, period: 6 * second },
+      ),
+      neighbor(:nino, :upstairs, 600, (510, 690), shutters(3s, open_for: 1s)),
+    ],
+    sheets: [
+      hang(:long_sheet, 410, 120), hang(:short_sheet, 600, 100), hang(:low_towel, 600, 56),
+      hang(:long_sheet, 790, 120),
+    ],
+    upper_note: Note("Enough laundry. / Will you / marry me?"),
+    lower_note: Note("I pawned my / trumpet. Will / you marry me?"),
+  },
+}
+
+const answer = Chapter {
+  title: "The Answer",
+  hint: "Everyone is home tonight. Take it one shelter at a time.",
+  courtyard: Courtyard {
+    neighbors: [
+      neighbor(:bruna, :upstairs, 300, (310, 500), shutters(6s, open_for: 3s)),
+      neighbor(:colonel, :upstairs, 600, (340, 440), shutters(12s, open_for: 8s), sweep: Swing {
+        distance: 420,
+      }),
+      neighbor(:pia, :upstairs, 900, (700, 890), shutters(6s, opens_at: 1s, open_for: 3s)),
+      neighbor(:baker, :downstairs, 450, (440, 700), shutters(4s, open_for: 1.5s)),
+      neighbor(:anselmo, :downstairs, 750, (500, 760), shutters(12s, opens_at: 6s, open_for: 4s)),
+      neighbor(:nino, :downstairs, 900, (760, 920), shutters(3s, opens_at: 1s, open_for: 0.8s)),
+    ],
+    sheets: [
+      hang(:long_sheet, 385, 116),
+      hang(:long_sheet, 560, 130, drift: Swing { distance: 80 }),
+      hang(:long_sheet, 815, 116),
+    ],
+    upper_note: Note("Yes, you / impossible man. / Yes, yes!"),
+    lower_note: Note("Yes! Keep the / sock. Keep me / forever."),
+  },
+}
