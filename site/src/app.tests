@@ -1,8 +1,14 @@
-import test_tabs { css, open_tab }
+import test_tabs { css, wait }
+import ./player { haul, open_game, pegs }
 
 with test_tabs
 
-test "the page opens on the courtyard" {
-  tab = open_tab("/")
-  expect tab.is_visible("Notes on the Clothesline") and tab.is_visible(css(".stage"))
+test "holding Space moves the notes equally in opposite directions, and letting go stops them" {
+  tab = open_game()
+  wait(1s)
+  expect pegs(tab) == (180, 1020)
+  haul(tab, 1s)
+  expect pegs(tab) == (300, 900)
+  wait(1s)
+  expect pegs(tab) == (300, 900)
 }

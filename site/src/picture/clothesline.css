@@ -1,0 +1,13 @@
+.paper { fill: var(--paper); stroke: #3a243366 }
+.paper.read { stroke: #e01e45; stroke-width: 3 }
+
+text {
+  fill: var(--ink);
+  font-size: 14px;
+  font-style: italic;
+  text-anchor: middle;
+  dominant-baseline: central;
+  text-rendering: geometricPrecision;
+}
+
+text.read { fill: #d0103a; font-weight: bold }

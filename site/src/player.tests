@@ -1,0 +1,24 @@
+// What a player does and sees, for the page tests to share.
+import test_tabs { BrowserTab, css, open_tab, wait }
+
+// The courtyard's clock starts at the first frame.
+pub fn open_game() -> BrowserTab {
+  tab = open_tab("/")
+  wait(20ms)
+  tab
+}
+
+pub fn haul(tab: BrowserTab, time: Duration) {
+  tab.key_down("space")
+  wait(time)
+  tab.key_up("space")
+}
+
+// The first number in a transform such as "translate(180 310)".
+pub fn x_of(tab: BrowserTab, selector: Str) -> Int {
+  transform = tab.attribute(css(selector), "transform") else panic("it has no transform")
+  (x, _) = (transform.strip_prefix("translate(") else "").cut(' ')
+  x.to_int() else panic("its transform has another form")
+}
+
+pub fn pegs(tab: BrowserTab) -> (Int, Int) { (x_of(tab, ".note.upper"), x_of(tab, ".note.lower")) }
