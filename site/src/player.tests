@@ -1,10 +1,10 @@
 // What a player does and sees, for the page tests to share.
 import test_tabs { BrowserTab, css, open_tab, wait }
 
-// The courtyard's clock starts at the first frame.
+// Waiting half a frame makes later waits end between frames, so that they count exact ticks.
 pub fn open_game() -> BrowserTab {
   tab = open_tab("/")
-  wait(20ms)
+  wait(8ms)
   tab
 }
 

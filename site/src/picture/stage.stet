@@ -1,19 +1,33 @@
 // The whole picture. The scenery has an <svg> to itself, so that it isn't repainted at each frame.
+import ../rules/building { Floor }
 import ../rules/crossing { Crossing }
 import ../rules/line { Strand }
 import ./clothesline { PeggedNote, Rope }
+import ./laundry { Washing }
 import ./scenery { Scenery }
 import ./sweethearts { Sweethearts }
+import ./windows { Beam, Lamplight, Windows }
 
 const view_box = "-60 -20 1320 740"
 
 pub view Stage(attempt: Crossing) {
+  live neighbors = attempt.courtyard.neighbors
+  live cloths = attempt.courtyard.sheets.map(sheet => sheet.cloth_at(attempt.phase))
+
   <div class="stage">
     <svg viewBox={view_box} aria-hidden="true"><Scenery/></svg>
     <svg viewBox={view_box} role="img" aria-label="The courtyard">
+      <defs>
+        for floor in Floor.all { <Lamplight floor={floor}/> }
+      </defs>
+      <Windows neighbors={@neighbors} phase={attempt.phase}/>
+      for neighbor in @neighbors key neighbor.who {
+        <Beam neighbor={neighbor} cloths={@cloths} phase={attempt.phase}/>
+      }
       <Rope hauled={attempt.hauled}/>
       <Sweethearts hauled={attempt.hauled} is_caught={not attempt.glimpses.is_empty()}/>
       for strand in Strand.all { <PeggedNote attempt={attempt} strand={strand}/> }
+      <Washing cloths={@cloths}/>
     </svg>
   </div>
 }

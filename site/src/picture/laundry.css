@@ -1,0 +1,3 @@
+.stripes { fill: url(#stripes) }
+.gingham { fill: url(#gingham) }
+.dots { fill: url(#dots) }
