@@ -1,5 +1,6 @@
 import ./game
 import ./hands { Handle }
+import ./panels/desk { Desk }
 import ./picture/stage { Stage }
 
 fn press(event: KeyEvent) {
@@ -11,6 +12,10 @@ fn press(event: KeyEvent) {
 view Page() {
   <main on.keydown={press(event)} on.keyup={hands.release(:key(event.key))}>
     <h1>"Notes on the Clothesline"</h1>
-    <Handle><Stage attempt={game.attempt}/></Handle>
+    <p class="hint">{game.tonight.hint}</p>
+    <div class="play">
+      <div class="picture"><Handle><Stage attempt={game.attempt}/></Handle></div>
+      <Desk/>
+    </div>
   </main>
 }

@@ -6,6 +6,7 @@ import ./clothesline { PeggedNote, Rope }
 import ./laundry { Washing }
 import ./scenery { Scenery }
 import ./sweethearts { Sweethearts }
+import ./whispers { Whispers }
 import ./windows { Beam, Lamplight, Windows }
 
 const view_box = "-60 -20 1320 740"
@@ -28,6 +29,7 @@ pub view Stage(attempt: Crossing) {
       <Sweethearts hauled={attempt.hauled} is_caught={not attempt.glimpses.is_empty()}/>
       for strand in Strand.all { <PeggedNote attempt={attempt} strand={strand}/> }
       <Washing cloths={@cloths}/>
+      <Whispers attempt={attempt}/>
     </svg>
   </div>
 }

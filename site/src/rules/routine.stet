@@ -3,6 +3,12 @@
 pub const second = 60
 pub const round = 12 * second
 
+// This rounds up to a tenth, so that a time just after the bell never reads as the bell's own.
+pub fn seconds(ticks: Int) -> Text {
+  tenths = (ticks * 10).ceil_div(second)
+  "{tenths / 10}.{tenths % 10}"
+}
+
 // How far the courtyard is through its round.
 pub type Phase = Int where 0 <= it < round
 

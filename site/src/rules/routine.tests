@@ -11,3 +11,4 @@ test "a swing goes out and comes back" {
 }
 
 expect after(719, 1) == 0 and after(0, -1) == 719
+expect [0, 594, 600, 601].map(seconds) == ["0.0", "9.9", "10.0", "10.1"]

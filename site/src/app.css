@@ -1,0 +1,20 @@
+main {
+  display: grid;
+  grid-template-columns: minmax(0, 1fr);
+  gap: 0.6rem;
+  align-content: start;
+
+  /* The picture is as large as it can be while the controls stay in the window. */
+  --picture-width: max((100dvh - 12rem) * 1320 / 740, 34rem);
+  max-width: max(var(--picture-width) + 2rem, 62rem);
+  min-height: 100dvh;
+  margin: 0 auto;
+  padding: 0.6rem 1rem;
+}
+
+.hint { margin: 0; color: var(--lamp); font-style: italic; text-align: center }
+.picture { width: min(100%, var(--picture-width)); margin: 0 auto 0.8rem }
+
+@media (max-width: 44rem) {
+  .picture { width: auto; margin-inline: -1rem }
+}

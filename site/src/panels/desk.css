@@ -1,0 +1,62 @@
+.desk {
+  display: grid;
+  grid-template-columns: 1fr 15rem 1fr;
+  gap: 0.75rem 1.25rem;
+  align-items: start;
+}
+
+#haul {
+  width: 100%;
+  height: 2.9rem;
+  border-radius: 2rem;
+  font-size: 1.15rem;
+  cursor: inherit;
+  box-shadow: 0 4px 0 #741c35;
+}
+
+#haul.held { translate: 0 3px; box-shadow: 0 1px 0 #741c35 }
+kbd { border: 1px solid #fff7; background: none; box-shadow: none; color: inherit; font-size: 0.7rem }
+
+.clock {
+  display: flex;
+  justify-content: space-between;
+  margin: 0.5rem 0.75rem 0;
+  font-size: 0.9rem;
+  font-variant-numeric: tabular-nums lining-nums;
+}
+
+.bell { display: flex; gap: 0.3rem; align-items: center; color: var(--dim) }
+.late .bell { text-decoration: line-through }
+
+.note-card {
+  margin: 0;
+  padding: 0.5rem 0.9rem 0.6rem;
+  border-radius: 3px;
+  background: var(--paper);
+  color: var(--ink);
+  text-align: start;
+  box-shadow: 0 2px 6px #0003;
+  rotate: -0.6deg;
+}
+
+.note-card.lower { rotate: 0.6deg }
+.note-card p { margin: 0; font-size: 1.1rem; font-style: italic; line-height: 1.3 }
+
+figcaption {
+  display: flex;
+  justify-content: space-between;
+  margin: 0;
+  color: #6d5263;
+  font-size: 0.8rem;
+}
+
+.leaked { color: var(--thread); font-weight: bold }
+mark { padding: 0; background: var(--lamp); color: #a3102f; text-decoration: underline dashed }
+
+@media (hover: none) { kbd { display: none } }
+
+@media (max-width: 44rem) {
+  .desk { grid-template-columns: 1fr }
+  .controls { order: 1 }
+  #haul { height: 4.2rem }
+}

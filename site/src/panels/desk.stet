@@ -1,0 +1,53 @@
+// What's under the picture: both notes at a size that can be read, the rope and the clock.
+import icons { Icon }
+import ../game
+import ../hands { Handle }
+import ../rules/crossing { Crossing }
+import ../rules/line { Strand }
+import ../rules/routine
+
+pub view Desk() {
+  bell = game.tonight.checked.bell()
+
+  <div class="desk">
+    <NoteCard attempt={game.attempt} strand={:upper}/>
+    <div class="controls">
+      <Handle>
+        <button
+          id="haul"
+          class="primary"
+          class.held={game.is_hauling}
+          on.keydown.enter.prevent={if not event.repeat { hands.hold(:key(event.key)) }}
+        >
+          "Hold to haul"<kbd aria-hidden="true">"Space"</kbd>
+        </button>
+      </Handle>
+      <p class="clock" class.late={game.attempt.elapsed > bell}>
+        <span class="elapsed">"{routine.seconds(game.attempt.elapsed)} s"</span>
+        <span class="bell">
+          <Icon name={icons.bell}/>"Supper bell at {bell / routine.second} s"
+        </span>
+      </p>
+    </div>
+    <NoteCard attempt={game.attempt} strand={:lower}/>
+  </div>
+}
+
+pub view NoteCard(attempt: Crossing, strand: Strand) {
+  read_count = attempt.glimpses.count(glimpse => glimpse.strand == strand)
+
+  <figure class="note-card {strand.name}">
+    <figcaption>
+      <span>"{strand.sender} to {strand.receiver}"</span>
+      <span role="status" class.leaked={read_count > 0}>
+        if read_count == 0 { "unseen" } else { "{read_count.with_noun("word", "words")} read" }
+      </span>
+    </figcaption>
+    <p>
+      for i, word in attempt.courtyard.note(strand).words key i {
+        if attempt.was_read(strand, word) { <mark>{word.text}</mark> } else { {word.text} }
+        " "
+      }
+    </p>
+  </figure>
+}
