@@ -24,3 +24,10 @@ body {
 /* Each sweetheart has their own paper. */
 .upper { --paper: #ffe4e6 }
 .lower { --paper: #dff0fa }
+
+.sheet-of-paper { background: var(--cream); color: var(--ink) }
+.aside { margin: 0; color: #6d5263; font-style: italic }
+
+.heart { display: inline-flex; color: #a58c9b }
+.heart.won { color: #e0456a }
+.heart.won svg { fill: currentColor }

@@ -13,6 +13,7 @@ main {
 }
 
 .hint { margin: 0; color: var(--lamp); font-style: italic; text-align: center }
+.play { position: relative }
 .picture { width: min(100%, var(--picture-width)); margin: 0 auto 0.8rem }
 
 @media (max-width: 44rem) {

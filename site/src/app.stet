@@ -1,12 +1,17 @@
 import ./game
 import ./hands { Handle }
 import ./panels/desk { Desk }
+import ./panels/verdict { Verdict }
 import ./picture/stage { Stage }
 
 fn press(event: KeyEvent) {
-  if event.key != " " { return }
-  event.prevent_default()
-  hands.hold(:key(event.key))
+  // A key that's still down from the last haul mustn't press a button or begin the next one.
+  if event.repeat and event.key is " " | "Enter" {
+    event.prevent_default()
+  } else if event.key == " " and not game.shows_verdict {
+    event.prevent_default()
+    hands.hold(:key(event.key))
+  }
 }
 
 view Page() {
@@ -15,7 +20,7 @@ view Page() {
     <p class="hint">{game.tonight.hint}</p>
     <div class="play">
       <div class="picture"><Handle><Stage attempt={game.attempt}/></Handle></div>
-      <Desk/>
+      if game.shows_verdict { <Verdict/> } else { <Desk/> }
     </div>
   </main>
 }

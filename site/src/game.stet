@@ -2,6 +2,7 @@
 import ./hands
 import ./rules/crossing { Crossing }
 import ./rules/evening { Evening }
+import ./rules/hearts
 import ./rules/routine
 
 const tick_ms = 1000.0 / F64(routine.second)
@@ -11,8 +12,24 @@ const longest_frame_ms = 100.0
 
 pub var tonight = Evening(1)
 pub var attempt = Crossing(@tonight.checked.courtyard)
+pub var shows_verdict = false
 
+pub live hearts_won = hearts.earned(@attempt, @tonight.checked.bell())
 pub live is_hauling = hands.is_holding and not @attempt.has_arrived()
+
+pub fn start_over() {
+  @attempt = Crossing(@tonight.checked.courtyard)
+  @shows_verdict = false
+  hands.release_all()
+}
+
+// The sweethearts get a moment with their notes before the verdict covers them.
+task finish {
+  run while @attempt.has_arrived()
+
+  await sleep(1s)
+  @shows_verdict = true
+}
 
 task keep_time {
   run while not @attempt.has_arrived()

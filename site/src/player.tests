@@ -22,3 +22,13 @@ pub fn x_of(tab: BrowserTab, selector: Str) -> Int {
 }
 
 pub fn pegs(tab: BrowserTab) -> (Int, Int) { (x_of(tab, ".note.upper"), x_of(tab, ".note.lower")) }
+
+// Crosses the first courtyard from its first tick. The notes stop behind the sheet at 6.5 seconds,
+// and Signora Bruna's shutters close at 8.2, and then every 6.
+pub fn sneak_across(tab: BrowserTab, rest: Duration = 1.5s) {
+  wait(3s)
+  haul(tab, 3.5s)
+  wait(rest)
+  haul(tab, 3.5s)
+  wait(1.1s)
+}

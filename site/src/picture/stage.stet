@@ -5,7 +5,7 @@ import ../rules/line { Strand }
 import ./clothesline { PeggedNote, Rope }
 import ./laundry { Washing }
 import ./scenery { Scenery }
-import ./sweethearts { Sweethearts }
+import ./sweethearts { Flutter, Sweethearts }
 import ./whispers { Whispers }
 import ./windows { Beam, Lamplight, Windows }
 
@@ -30,6 +30,9 @@ pub view Stage(attempt: Crossing) {
       for strand in Strand.all { <PeggedNote attempt={attempt} strand={strand}/> }
       <Washing cloths={@cloths}/>
       <Whispers attempt={attempt}/>
+      for strand in Strand.all if attempt.has_arrived() and attempt.is_unseen(strand) {
+        <Flutter from={strand.peg(attempt.hauled)}/>
+      }
     </svg>
   </div>
 }

@@ -1,5 +1,6 @@
 // Mira and Teo on their balconies. Teo's side is a mirror image of hers.
 import ../rules/line { Hauled }
+import ../rules/sight { Point }
 import ./faces { Face, Heart }
 
 pub view Sweethearts(hauled: Hauled, is_caught: Bool) {
@@ -50,4 +51,13 @@ view Expression(is_caught: Bool) {
       </g>
     }
   </g>
+}
+
+// Hearts fly up from a note that has arrived unseen.
+pub view Flutter(from: Point) {
+  for i in 0..7 {
+    <g transform="translate({from.x} {from.y}) rotate({i * 3 % 7 * 16 - 48})">
+      <g class="flutter" style.animation-delay="{i * 90}ms"><Heart color="#ff8fab"/></g>
+    </g>
+  }
 }

@@ -1,0 +1,56 @@
+import test_tabs { css, wait }
+import ../player { haul, open_game, pegs, sneak_across }
+
+with test_tabs
+
+test "a quick, quiet crossing wins three hearts and starts no gossip" {
+  tab = open_game()
+  sneak_across(tab)
+  expect tab.is_visible("Nobody saw a thing")
+  expect tab.texts(css("li.won"))
+    == ["Mira's note unseen", "Teo's note unseen", "Both unseen by the bell (8.5 of 10 s)"]
+  expect tab.count(css(".patch")) == 0
+}
+
+test "a slow one misses the bell" {
+  tab = open_game()
+  sneak_across(tab, rest: 7.5s)
+  expect tab.texts(css(".prizes li:not(.won)")) == ["Both unseen by the bell (14.5 of 10 s)"]
+}
+
+test "the gossip is just the word that was glimpsed" {
+  tab = open_game()
+  haul(tab, 800ms)
+  wait(2.2s)
+  haul(tab, 2.7s)
+  wait(3s)
+  haul(tab, 5s)
+  expect tab.is_visible("One secret kept, one let slip")
+  expect tab.texts(css("li.won")) == ["Mira's note unseen"]
+  expect tab.texts(css(".patch")) == ["on"]
+  expect tab.texts(css(".tellers li")) == ["Signora Bruna tells the whole fish queue: on!"]
+}
+
+test "barging across is a scandal, and trying again starts afresh" {
+  tab = open_game()
+  haul(tab, 8.5s)
+  expect tab.is_visible("The whole courtyard is talking")
+  expect tab.count(css("li.won")) == 0
+  expect tab.count(css(".patch")) == tab.count(css("mark"))
+
+  tab.press("enter")
+  wait(1s)
+  expect pegs(tab) == (180, 1020) and tab.count(css("mark")) == 0
+  expect tab.texts(css(".elapsed")) == ["0.0 s"]
+}
+
+test "a press that outlasts the haul button doesn't haul the next try" {
+  tab = open_game()
+  tab.point_at("Hold to haul", 20.0, 20.0)
+  tab.pointer_down()
+  wait(8.5s)
+  tab.pointer_up()
+  tab.click("Try again")
+  wait(500ms)
+  expect pegs(tab) == (180, 1020)
+}
