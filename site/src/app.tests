@@ -11,6 +11,7 @@ test "holding Space moves the notes equally in opposite directions, and letting 
   expect pegs(tab) == (300, 900)
   wait(1s)
   expect pegs(tab) == (300, 900)
+  expect (player.x_of(tab, ".writing.upper"), player.x_of(tab, ".writing.lower")) == (300, 900)
 }
 
 test "the shutters, the beam and the dial all follow Signora Bruna's routine" {

@@ -31,7 +31,7 @@ test "the one word that pokes into the light is marked, counted and repeated at 
   wait(600ms)
   expect tab.texts(css(".note-card [role=status]")) == ["unseen", "1 word read"]
   expect tab.texts(css("mark")) == ["on"]
-  expect tab.texts(css(".note text.read")) == ["on"]
+  expect tab.texts(css(".writing text.read")) == ["on"]
   expect tab.texts(css(".whisper")) == ["on"]
   wait(1s)
   expect tab.count(css(".whisper")) == 0

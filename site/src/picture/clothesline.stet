@@ -33,7 +33,8 @@ view Pulley(x: Int, degrees: Int) {
   </g>
 }
 
-pub view PeggedNote(attempt: Crossing, strand: Strand) {
+// Paper and writing are drawn apart, so that light can fall on the one without dimming the other.
+pub view Paper(attempt: Crossing, strand: Strand) {
   peg = strand.peg(attempt.hauled)
 
   <g class="note {strand.name}" transform="translate({peg.x} {peg.y})">
@@ -47,6 +48,13 @@ pub view PeggedNote(attempt: Crossing, strand: Strand) {
       rx="2"
     />
     <rect x="-3" y="-8" width="6" height="20" rx="2" fill="#b9793c"/>
+  </g>
+}
+
+pub view Writing(attempt: Crossing, strand: Strand) {
+  peg = strand.peg(attempt.hauled)
+
+  <g class="writing {strand.name}" transform="translate({peg.x} {peg.y})">
     for i, word in attempt.courtyard.note(strand).words key i {
       <text
         class.read={attempt.was_read(strand, word)}

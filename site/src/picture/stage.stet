@@ -2,7 +2,7 @@
 import ../rules/building { Floor }
 import ../rules/crossing { Crossing }
 import ../rules/line { Strand }
-import ./clothesline { PeggedNote, Rope }
+import ./clothesline { Paper, Rope, Writing }
 import ./laundry { Washing }
 import ./scenery { Scenery }
 import ./sweethearts { Flutter, Sweethearts }
@@ -22,12 +22,13 @@ pub view Stage(attempt: Crossing) {
         for floor in Floor.all { <Lamplight floor={floor}/> }
       </defs>
       <Windows neighbors={@neighbors} phase={attempt.phase}/>
+      <Rope hauled={attempt.hauled}/>
+      <Sweethearts hauled={attempt.hauled} is_caught={not attempt.glimpses.is_empty()}/>
+      for strand in Strand.all { <Paper attempt={attempt} strand={strand}/> }
       for neighbor in @neighbors key neighbor.who {
         <Beam neighbor={neighbor} cloths={@cloths} phase={attempt.phase}/>
       }
-      <Rope hauled={attempt.hauled}/>
-      <Sweethearts hauled={attempt.hauled} is_caught={not attempt.glimpses.is_empty()}/>
-      for strand in Strand.all { <PeggedNote attempt={attempt} strand={strand}/> }
+      for strand in Strand.all { <Writing attempt={attempt} strand={strand}/> }
       <Washing cloths={@cloths}/>
       <Whispers attempt={attempt}/>
       for strand in Strand.all if attempt.has_arrived() and attempt.is_unseen(strand) {

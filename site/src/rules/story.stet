@@ -20,7 +20,7 @@ pub const chapters: List<Chapter> = [
 
 const sock = Chapter {
   title: "The Sock",
-  hint: "Haul while her shutters are closed. Let go behind the sheet before they open.",
+  hint: "Get both love notes across unread. Haul while her shutters are shut, and stop behind the sheet.",
   courtyard: Courtyard {
     neighbors: [neighbor(:bruna, :upstairs, 600, (270, 930), shutters(6s, open_for: 2.2s))],
     sheets: [hang(:long_sheet, 600, 170)],
