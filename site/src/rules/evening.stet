@@ -1,4 +1,5 @@
 // Evenings are numbered from 1. This is the page's only source of courtyards.
+import ./ever_after
 import ./planner
 import ./safety { Checked }
 import ./story { Chapter }
@@ -14,4 +15,13 @@ fn stage(chapter: Chapter, number: Int) -> Evening {
   Evening { number, title: chapter.title, hint: chapter.hint, checked }
 }
 
-pub fn Evening.new(number: Int) -> Evening { courtship[number - 1] }
+pub fn Evening.new(number: Int) -> Evening {
+  if number <= courtship.size { return courtship[number - 1] }
+
+  Evening {
+    number,
+    title: ever_after.title(number),
+    hint: "The wedding is in spring. Until then, there's a new courtyard every evening.",
+    checked: ever_after.invent(number),
+  }
+}
