@@ -1,6 +1,7 @@
 import ./game
 import ./hands { Handle }
 import ./panels/desk { Desk }
+import ./panels/masthead { Masthead }
 import ./panels/verdict { Verdict }
 import ./picture/stage { Stage }
 
@@ -11,12 +12,14 @@ fn press(event: KeyEvent) {
   } else if event.key == " " and not game.shows_verdict {
     event.prevent_default()
     hands.hold(:key(event.key))
+  } else if event.key is "r" | "R" and not (event.ctrl or event.meta) {
+    game.start_over()
   }
 }
 
 view Page() {
   <main on.keydown={press(event)} on.keyup={hands.release(:key(event.key))}>
-    <h1>"Notes on the Clothesline"</h1>
+    <Masthead/>
     <p class="hint">{game.tonight.hint}</p>
     <div class="play">
       <div class="picture"><Handle><Stage attempt={game.attempt}/></Handle></div>

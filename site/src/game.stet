@@ -1,7 +1,10 @@
 // The evening that's being played, and the clock that drives it.
+import storage
 import ./hands
+import ./rules/album { Album }
 import ./rules/crossing { Crossing }
 import ./rules/evening { Evening }
+import ./rules/gossip
 import ./rules/hearts
 import ./rules/routine
 
@@ -10,12 +13,21 @@ const tick_ms = 1000.0 / F64(routine.second)
 // A hidden tab gets no frames, so a longer gap than this counts as a pause.
 const longest_frame_ms = 100.0
 
-pub var tonight = Evening(1)
+live saved = storage.slot("album", Album {})
+pub live memories = @saved.value
+
+pub var tonight = Evening(@memories.latest())
 pub var attempt = Crossing(@tonight.checked.courtyard)
 pub var shows_verdict = false
 
 pub live hearts_won = hearts.earned(@attempt, @tonight.checked.bell())
+pub live can_go_on = @tonight.number < @memories.latest()
 pub live is_hauling = hands.is_holding and not @attempt.has_arrived()
+
+pub fn visit(number: Int) {
+  @tonight = Evening(number)
+  start_over()
+}
 
 pub fn start_over() {
   @attempt = Crossing(@tonight.checked.courtyard)
@@ -23,10 +35,13 @@ pub fn start_over() {
   hands.release_all()
 }
 
-// The sweethearts get a moment with their notes before the verdict covers them.
 task finish {
   run while @attempt.has_arrived()
 
+  (number, won, scraps) = (@tonight.number, @hearts_won, gossip.rumor(@attempt))
+  @saved.change(it => it.record(number, won, scraps))
+
+  // The sweethearts get a moment with their notes before the verdict covers them.
   await sleep(1s)
   @shows_verdict = true
 }

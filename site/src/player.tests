@@ -1,5 +1,8 @@
 // What a player does and sees, for the page tests to share.
+import json
 import test_tabs { BrowserTab, css, open_tab, wait }
+import ./rules/album { Album }
+import ./rules/hearts { Hearts }
 
 // Waiting half a frame makes later waits end between frames, so that they count exact ticks.
 pub fn open_game() -> BrowserTab {
@@ -31,4 +34,15 @@ pub fn sneak_across(tab: BrowserTab, rest: Duration = 1.5s) {
   wait(rest)
   haul(tab, 3.5s)
   wait(1.1s)
+}
+
+// Opens the game for someone who has won one heart on each evening before this one.
+pub fn open_evening(number: Int) -> BrowserTab {
+  var saved = Album {}
+  for earlier in 1..number { saved.record(earlier, Hearts { upper: true }, []) }
+  tab = open_tab("/")
+  tab.store(:local, "album", json.encode(saved))
+  tab.reload()
+  wait(8ms)
+  tab
 }

@@ -67,5 +67,17 @@ view Choices(is_secret: Bool) {
     <button class.primary={not is_secret} autofocus={not is_secret} on.click={game.start_over()}>
       "Try again"
     </button>
+    if game.can_go_on {
+      <button
+        class.primary={is_secret}
+        autofocus={is_secret}
+        on.click={game.visit(game.tonight.number + 1)}
+      >
+        "Next evening"
+      </button>
+    }
   </div>
+  if not game.can_go_on {
+    <p class="aside">"Get one note across unseen to reach the next evening."</p>
+  }
 }

@@ -1,4 +1,5 @@
 // The people who live round the courtyard, and what each does with a piece of gossip.
+import json { Json }
 
 pub table Resident | title: Str       | color: Literal | habit: Str {
   bruna            | "Signora Bruna"  | "#c2413b"      | "tells the whole fish queue"
@@ -8,3 +9,5 @@ pub table Resident | title: Str       | color: Literal | habit: Str {
   nino             | "Little Nino"    | "#b35a0e"      | "sings it on the stairs"
   baker            | "The baker"      | "#a8386f"      | "hands it out with the bread"
 }
+
+Resident is Json

@@ -1,8 +1,10 @@
 // The evening's gossip. The neighbors muddle the order and the authors, but never make up a word.
+import json { Json }
 import ./cast { Resident }
 import ./crossing { Crossing }
 
 pub data Scrap { text: Text, teller: Resident }
+Scrap is Json
 
 // The words of both notes, in the order that they were glimpsed.
 pub fn rumor(crossing: Crossing) -> List<Scrap> {

@@ -1,0 +1,21 @@
+header { display: grid; grid-template-columns: 1fr auto 1fr; gap: 0.2rem 0.5rem; align-items: center }
+h1 { margin: 0; font-size: 1.45rem; font-style: italic }
+h2 { margin: 0; font-size: 1.05rem; font-weight: normal; letter-spacing: 0 }
+
+.picker, .tools, .hearts { display: flex; align-items: center }
+.picker { gap: 0.4rem; border-radius: 2rem; background: #0003 }
+.tools { justify-content: end }
+.hearts { gap: 0.1rem }
+
+button { border-radius: 2rem; color: inherit }
+button:hover:enabled { background: #fff2; color: inherit }
+button:disabled { opacity: 0.25 }
+
+@media (max-width: 58rem) {
+  h1 { font-size: 1.1rem }
+}
+
+@media (max-width: 44rem) {
+  header { grid-template-columns: 1fr auto }
+  .picker { order: 1; grid-column: 1 / -1; justify-content: space-between }
+}

@@ -1,0 +1,54 @@
+// The top of the page: the title, the choice of evening and the tools.
+import icons { Icon }
+import ../game
+import ../rules/hearts { Hearts }
+
+pub view Masthead() {
+  <header>
+    <h1>"Notes on the Clothesline"</h1>
+    <EveningPicker/>
+    <div class="tools">
+      <button
+        class="ghost icon"
+        aria-label="Start over"
+        title="Start over (R)"
+        on.click={game.start_over()}
+      >
+        <Icon name={icons.rotate_ccw}/>
+      </button>
+    </div>
+  </header>
+}
+
+view EveningPicker() {
+  number = game.tonight.number
+
+  <div class="picker">
+    <button
+      class="ghost icon"
+      aria-label="Earlier evening"
+      disabled={number == 1}
+      on.click={game.visit(number - 1)}
+    >
+      <Icon name={icons.chevron_left}/>
+    </button>
+    <h2>"Evening {number}: {game.tonight.title}"</h2>
+    <HeartRow won={game.memories.memory(number).hearts}/>
+    <button
+      class="ghost icon"
+      aria-label="Later evening"
+      disabled={not game.can_go_on}
+      on.click={game.visit(number + 1)}
+    >
+      <Icon name={icons.chevron_right}/>
+    </button>
+  </div>
+}
+
+pub view HeartRow(won: Hearts) {
+  <span class="hearts" role="img" aria-label="{won.count()} of 3 hearts">
+    for i in 0..3 {
+      <span class="heart" class.won={i < won.count()}><Icon name={icons.heart}/></span>
+    }
+  </span>
+}

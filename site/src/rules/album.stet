@@ -1,0 +1,40 @@
+// What's remembered of each evening that has been played.
+import json { Json }
+import ./gossip { Scrap }
+import ./hearts { Hearts }
+
+// Hearts add up over every try. The gossip is from the last try that caused any.
+pub data Memory { hearts: Hearts = Hearts {}, gossip: List<Scrap> = [] }
+Memory is Json
+
+// The key is the evening's number.
+pub data Album { evenings: Map<Int, Memory> = Map() }
+Album is Json
+
+pub fn Album.memory(self, number: Int) -> Memory { @evenings.get(number) else Memory {} }
+
+pub fn Album.record(edit self, number: Int, won: Hearts, gossip: [Scrap]) {
+  spec before = old @memory(number).hearts
+  claim @memory(number).hearts.upper == (before.upper or won.upper)
+  claim @memory(number).hearts.lower == (before.lower or won.lower)
+  claim @memory(number).hearts.bell == (before.bell or won.bell)
+  claim every other, memory in old @evenings { other == number or @evenings.get(other) == memory }
+
+  edit memory = @evenings.get_or_insert(number, Memory {})
+  if won.upper { memory.hearts.upper = true }
+  if won.lower { memory.hearts.lower = true }
+  if won.bell { memory.hearts.bell = true }
+  if not gossip.is_empty() { memory.gossip = gossip }
+}
+
+// The last evening that can be played. It takes one heart to move on to the next.
+pub fn Album.latest(self) -> Int {
+  var number = 1
+  while @memory(number).hearts.count() > 0 { number += 1 }
+  number
+}
+
+pub fn Album.letter_count(self) -> Int {
+  @evenings.count((_, memory) => memory.hearts.upper)
+    + @evenings.count((_, memory) => memory.hearts.lower)
+}

@@ -1,0 +1,12 @@
+test "an evening opens once the one before has a heart, and a bad try takes nothing away" {
+  var album = Album {}
+  scandal = [Scrap { text: "goat", teller: :nino }]
+  album.record(1, Hearts {}, scandal)
+  expect (album.latest(), album.letter_count()) == (1, 0)
+
+  album.record(1, Hearts { upper: true, lower: true, bell: true }, [])
+  expect album.memory(1).gossip == scandal
+  album.record(2, Hearts { lower: true }, scandal)
+  album.record(1, Hearts {}, scandal)
+  expect (album.latest(), album.letter_count()) == (3, 3)
+}
