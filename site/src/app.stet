@@ -1,6 +1,7 @@
 import ./game
 import ./hands { Handle }
 import ./panels/desk { Desk }
+import ./panels/letters { Letters }
 import ./panels/masthead { Masthead }
 import ./panels/verdict { Verdict }
 import ./picture/stage { Stage }
@@ -25,5 +26,6 @@ view Page() {
       <div class="picture"><Handle><Stage attempt={game.attempt}/></Handle></div>
       if game.shows_verdict { <Verdict/> } else { <Desk/> }
     </div>
+    if game.shows_letters { <Letters/> }
   </main>
 }

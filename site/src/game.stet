@@ -19,6 +19,7 @@ pub live memories = @saved.value
 pub var tonight = Evening(@memories.latest())
 pub var attempt = Crossing(@tonight.checked.courtyard)
 pub var shows_verdict = false
+pub var shows_letters = false
 
 pub live hearts_won = hearts.earned(@attempt, @tonight.checked.bell())
 pub live can_go_on = @tonight.number < @memories.latest()
@@ -35,6 +36,14 @@ pub fn start_over() {
   hands.release_all()
 }
 
+// The courtyard stands still while the letters are open.
+pub fn open_letters() {
+  @shows_letters = true
+  hands.release_all()
+}
+
+pub fn close_letters() { @shows_letters = false }
+
 task finish {
   run while @attempt.has_arrived()
 
@@ -47,7 +56,7 @@ task finish {
 }
 
 task keep_time {
-  run while not @attempt.has_arrived()
+  run while not @attempt.has_arrived() and not @shows_letters
 
   // Starting halfway through a tick stops an uneven frame from getting no ticks, or two.
   var unspent_ms = tick_ms / 2.0

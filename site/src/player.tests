@@ -46,3 +46,12 @@ pub fn open_evening(number: Int) -> BrowserTab {
   wait(8ms)
   tab
 }
+
+// Crosses the first courtyard, but first lets the word "on" of Teo's note poke into the light.
+pub fn leak_one_word(tab: BrowserTab) {
+  haul(tab, 800ms)
+  wait(2.2s)
+  haul(tab, 2.7s)
+  wait(3s)
+  haul(tab, 5s)
+}

@@ -16,6 +16,11 @@ pub view Masthead() {
       >
         <Icon name={icons.rotate_ccw}/>
       </button>
+      <button class="ghost" aria-label="Letters" on.click={game.open_letters()}>
+        <Icon name={icons.mail}/>
+        <span class="wide-only">"Letters"</span>
+        <span class="count">{game.memories.letter_count()}</span>
+      </button>
     </div>
   </header>
 }

@@ -20,11 +20,7 @@ test "a slow one misses the bell" {
 
 test "the gossip is just the word that was glimpsed" {
   tab = open_game()
-  haul(tab, 800ms)
-  wait(2.2s)
-  haul(tab, 2.7s)
-  wait(3s)
-  haul(tab, 5s)
+  player.leak_one_word(tab)
   expect tab.is_visible("One secret kept, one let slip")
   expect tab.texts(css("li.won")) == ["Mira's note unseen"]
   expect tab.texts(css(".patch")) == ["on"]

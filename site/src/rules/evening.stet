@@ -1,5 +1,7 @@
 // Evenings are numbered from 1. This is the page's only source of courtyards.
 import ./ever_after
+import ./line { Strand }
+import ./note { Note }
 import ./planner
 import ./safety { Checked }
 import ./story { Chapter }
@@ -24,4 +26,14 @@ pub fn Evening.new(number: Int) -> Evening {
     hint: "The wedding is in spring. Until then, there's a new courtyard every evening.",
     checked: ever_after.invent(number),
   }
+}
+
+// A title or a note can be had without the work of inventing its courtyard.
+pub fn title(number: Int) -> Text {
+  story.chapters.get(number - 1)?.title else ever_after.title(number)
+}
+
+pub fn note(number: Int, strand: Strand) -> Note {
+  chapter = story.chapters.get(number - 1) else return ever_after.note(number, strand)
+  chapter.courtyard.note(strand)
 }

@@ -1,0 +1,61 @@
+// The correspondence so far, with what the courtyard made of it.
+import icons { Icon }
+import widgets/dialog
+import ../game
+import ../rules/correspondence { Exchange }
+import ./masthead { HeartRow }
+import ./sampler { Sampler }
+
+pub view Letters() {
+  live exchanges = correspondence.exchanges(game.memories)
+
+  <dialog.Dialog
+    class="letters sheet-of-paper"
+    aria-label="The letters"
+    on.close={game.close_letters()}
+  >
+    <div class="heading">
+      <h2>"The letters of Mira and Teo"</h2>
+      <button class="ghost icon" aria-label="Close" on.click={game.close_letters()}>
+        <Icon name={icons.x}/>
+      </button>
+    </div>
+    if @exchanges.is_empty() {
+      <p class="aside">"Nothing yet. Each note that arrives unseen is kept here."</p>
+    }
+    for exchange in @exchanges { <EveningPost exchange={exchange}/> }
+  </dialog.Dialog>
+}
+
+view EveningPost(exchange: Exchange) {
+  <div class="exchange">
+    <div class="heading">
+      <h3>"{exchange.number}. {exchange.title}"</h3>
+      <HeartRow won={exchange.memory.hearts}/>
+      <button
+        class="small"
+        aria-label="Replay evening {exchange.number}"
+        on.click={
+          game.close_letters()
+          game.visit(exchange.number)
+        }
+      >
+        "Replay"
+      </button>
+    </div>
+    for letter in exchange.letters {
+      if letter.text is some(text) {
+        <p class="letter {letter.strand.name}">
+          <i>{text}</i><small>{letter.strand.sender}</small>
+        </p>
+      } else {
+        <p class="gap aside {letter.strand.name}">
+          "{letter.strand.sender}'s note was read on the way."
+        </p>
+      }
+    }
+    if not exchange.memory.gossip.is_empty() {
+      <Sampler title="The courtyard's version" scraps={exchange.memory.gossip}/>
+    }
+  </div>
+}

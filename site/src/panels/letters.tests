@@ -1,0 +1,48 @@
+import test_tabs { css, wait }
+import ../player { haul, open_evening, open_game, pegs, sneak_across }
+
+with test_tabs
+
+test "notes that arrive unseen join the correspondence" {
+  tab = open_game()
+  sneak_across(tab)
+  expect tab.texts(css(".count")) == ["2"]
+  tab.click("Letters")
+  expect tab.texts(css(".letter i"))
+    == ["I have stolen your sock. Want it back?", "I confess. I dropped my sock on purpose."]
+  expect tab.texts(css(".letter small")) == ["Mira", "Teo"]
+  expect tab.count(css(".letters .patch")) == 0
+}
+
+test "a note that was read leaves a gap, and its gossip is remembered" {
+  tab = open_game()
+  player.leak_one_word(tab)
+  tab.reload()
+  expect tab.texts(css(".count")) == ["1"]
+  tab.click("Letters")
+  expect tab.texts(css(".letter i")) == ["I have stolen your sock. Want it back?"]
+  expect tab.texts(css(".gap")) == ["Teo's note was read on the way."]
+  expect tab.texts(css(".patch")) == ["on"]
+}
+
+test "opening the letters lets go of the rope and stops the clock" {
+  tab = open_game()
+  tab.key_down("space")
+  wait(500ms)
+  tab.click("Letters")
+  expect tab.is_visible("Nothing yet. Each note that arrives unseen is kept here.")
+  wait(5s)
+  tab.click("Close")
+  expect tab.texts(css(".elapsed")) == ["0.5 s"]
+  wait(1s)
+  expect pegs(tab) == (240, 960)
+}
+
+test "the letters run on past the courtship, and any evening can be replayed" {
+  tab = open_evening(11)
+  tab.click("Letters")
+  expect tab.texts(css("h3"))[8..] == ["9. The Answer", "10. The Bicycle"]
+  expect tab.texts(css(".letter i")).last() == "Lend me your shameless bicycle."
+  tab.click("Replay evening 3")
+  expect tab.is_visible("Evening 3: The Figs") and tab.count(css("dialog")) == 0
+}
