@@ -21,7 +21,13 @@ fn press(event: KeyEvent) {
 view Page() {
   <main on.keydown={press(event)} on.keyup={hands.release(:key(event.key))}>
     <Masthead/>
-    <p class="hint">{game.tonight.hint}</p>
+    <p class="hint" role="status">
+      if game.is_demonstration {
+        "Here is one safe way across. Press at any time to take your own turn."
+      } else {
+        {game.tonight.hint}
+      }
+    </p>
     <div class="play">
       <div class="picture"><Handle><Stage attempt={game.attempt}/></Handle></div>
       if game.shows_verdict { <Verdict/> } else { <Desk/> }

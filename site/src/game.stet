@@ -18,20 +18,40 @@ pub live memories = @saved.value
 
 pub var tonight = Evening(@memories.latest())
 pub var attempt = Crossing(@tonight.checked.courtyard)
+pub var is_demonstration = false
 pub var shows_verdict = false
 pub var shows_letters = false
 
 pub live hearts_won = hearts.earned(@attempt, @tonight.checked.bell())
 pub live can_go_on = @tonight.number < @memories.latest()
-pub live is_hauling = hands.is_holding and not @attempt.has_arrived()
+
+pub live is_hauling = if @is_demonstration {
+  @tonight.checked.plan.says_haul(@attempt)
+} else {
+  hands.is_holding
+}
 
 pub fn visit(number: Int) {
   @tonight = Evening(number)
   start_over()
 }
 
-pub fn start_over() {
-  @attempt = Crossing(@tonight.checked.courtyard)
+pub fn start_over() { begin(0, false) }
+
+// Plays the crossing that the courtyard was checked with, from a second before its first haul.
+pub fn demonstrate() {
+  begin(routine.after(@tonight.checked.plan.start, -routine.second), true)
+}
+
+task take_over {
+  run while @is_demonstration and hands.is_holding
+
+  start_over()
+}
+
+fn begin(phase: routine.Phase, follows_plan: Bool) {
+  @attempt = Crossing(@tonight.checked.courtyard, phase: phase)
+  @is_demonstration = follows_plan
   @shows_verdict = false
   hands.release_all()
 }
@@ -47,12 +67,16 @@ pub fn close_letters() { @shows_letters = false }
 task finish {
   run while @attempt.has_arrived()
 
-  (number, won, scraps) = (@tonight.number, @hearts_won, gossip.rumor(@attempt))
-  @saved.change(it => it.record(number, won, scraps))
+  if not @is_demonstration { remember() }
 
   // The sweethearts get a moment with their notes before the verdict covers them.
   await sleep(1s)
-  @shows_verdict = true
+  if @is_demonstration { start_over() } else { @shows_verdict = true }
+}
+
+fn remember() {
+  (number, won, scraps) = (@tonight.number, @hearts_won, gossip.rumor(@attempt))
+  @saved.change(it => it.record(number, won, scraps))
 }
 
 task keep_time {

@@ -1,4 +1,4 @@
-import test_tabs { css, wait }
+import test_tabs { becomes_true, css, wait }
 import ./player { haul, open_evening, open_game, pegs, sneak_across }
 
 with test_tabs
@@ -73,4 +73,32 @@ test "a damaged save starts the story afresh" {
 
 test "an invented evening follows the ninth" {
   expect open_evening(10).is_visible("Evening 10: The Bicycle")
+}
+
+test "the demonstration crosses unseen, wins nothing, and hands the rope back" {
+  tab = open_game()
+  tab.click("Show me how")
+  wait(9.5s)
+  expect pegs(tab) == (1020, 180) and tab.count(css("mark")) == 0
+  wait(1s)
+  expect pegs(tab) == (180, 1020) and tab.is_visible("Hold to haul")
+  expect tab.texts(css(".count")) == ["0"] and tab.is_disabled("Later evening")
+}
+
+test "every chapter's demonstration is safe, even on a slow screen" {
+  set_time_limit(2m)
+  tab = open_evening(each(2..=10))
+  tab.set_frame_rate(10)
+  tab.click("Show me how")
+  expect becomes_true(25s, () => pegs(tab) == (1020, 180))
+  expect tab.texts(css(".note-card [role=status]")) == ["unseen", "unseen"]
+}
+
+test "interrupting the demonstration gives no head start" {
+  tab = open_game()
+  tab.click("Show me how")
+  wait(8s)
+  haul(tab, 100ms)
+  wait(3s)
+  expect pegs(tab) == (180, 1020) and tab.is_disabled("Later evening")
 }

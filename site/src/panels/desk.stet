@@ -19,7 +19,8 @@ pub view Desk() {
           class.held={game.is_hauling}
           on.keydown.enter.prevent={if not event.repeat { hands.hold(:key(event.key)) }}
         >
-          "Hold to haul"<kbd aria-hidden="true">"Space"</kbd>
+          if game.is_demonstration { "Take my turn" } else { "Hold to haul" }
+          <kbd aria-hidden="true">"Space"</kbd>
         </button>
       </Handle>
       <p class="clock" class.late={game.attempt.elapsed > bell}>

@@ -16,6 +16,10 @@ pub view Masthead() {
       >
         <Icon name={icons.rotate_ccw}/>
       </button>
+      <button class="ghost" aria-label="Show me how" on.click={game.demonstrate()}>
+        <Icon name={icons.lightbulb}/>
+        <span class="wide-only">"Show me"</span>
+      </button>
       <button class="ghost" aria-label="Letters" on.click={game.open_letters()}>
         <Icon name={icons.mail}/>
         <span class="wide-only">"Letters"</span>

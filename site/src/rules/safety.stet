@@ -15,6 +15,11 @@ pub fn Plan.stops(self) -> Int {
   count
 }
 
+// Whether someone who has followed the plan so far should haul at the next tick.
+pub fn Plan.says_haul(self, crossing: Crossing) -> Bool {
+  if crossing.hauled == 0 { crossing.phase == @start } else { @hauls.get(crossing.elapsed) == true }
+}
+
 // Plays the plan by the same rules as a person's own try.
 pub fn rehearse(courtyard: Courtyard, plan: Plan) -> Crossing {
   var crossing = Crossing(courtyard, phase: plan.start)
