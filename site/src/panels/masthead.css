@@ -8,7 +8,7 @@ h2 { margin: 0; font-size: 1.05rem; font-weight: normal; letter-spacing: 0 }
 .hearts { gap: 0.1rem }
 .count { padding: 0.15rem 0.45rem; border-radius: 1rem; background: var(--thread); font-size: 0.8rem }
 
-button { border-radius: 2rem; color: inherit }
+button { border: 0; border-radius: 2rem; background: none; color: inherit }
 button:hover:enabled { background: #fff2; color: inherit }
 button:disabled { opacity: 0.25 }
 

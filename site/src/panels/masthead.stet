@@ -2,6 +2,7 @@
 import icons { Icon }
 import ../game
 import ../rules/hearts { Hearts }
+import ../sound
 
 pub view Masthead() {
   <header>
@@ -24,6 +25,14 @@ pub view Masthead() {
         <Icon name={icons.mail}/>
         <span class="wide-only">"Letters"</span>
         <span class="count">{game.memories.letter_count()}</span>
+      </button>
+      <button
+        class="ghost icon"
+        aria-label="Sound"
+        aria-pressed={not sound.is_muted}
+        on.click={sound.toggle()}
+      >
+        <Icon name={if sound.is_muted { icons.volume_x } else { icons.volume_2 }}/>
       </button>
     </div>
   </header>
