@@ -4,9 +4,16 @@ import test_tabs { BrowserTab, css, open_tab, wait }
 import ./rules/album { Album }
 import ./rules/hearts { Hearts }
 
+// Sound would move a test from the simulated browser to Chromium, which is much slower.
+fn open_muted() -> BrowserTab {
+  tab = open_tab("/")
+  tab.store(:local, "muted", "true")
+  tab
+}
+
 // Waiting half a frame makes later waits end between frames, so that they count exact ticks.
 pub fn open_game() -> BrowserTab {
-  tab = open_tab("/")
+  tab = open_muted()
   wait(8ms)
   tab
 }
@@ -40,7 +47,7 @@ pub fn sneak_across(tab: BrowserTab, rest: Duration = 1.5s) {
 pub fn open_evening(number: Int) -> BrowserTab {
   var saved = Album {}
   for earlier in 1..number { saved.record(earlier, Hearts { upper: true }, []) }
-  tab = open_tab("/")
+  tab = open_muted()
   tab.store(:local, "album", json.encode(saved))
   tab.reload()
   wait(8ms)

@@ -24,8 +24,9 @@ var audio: AudioContext? = none
 
 // A browser allows sound only after a press, and some only after its release.
 task wake_audio {
-  restart on hands.is_holding, game.is_demonstration
+  restart on hands.is_holding, game.is_demonstration, @is_muted
 
+  if @is_muted { return }
   if @audio is some(context) {
     _ = await context.resume() catch _ { return }
   } else if (hands.is_holding or game.is_demonstration) and window.supports("AudioContext") {
