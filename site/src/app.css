@@ -5,7 +5,7 @@ main {
   align-content: start;
 
   /* The picture is as large as it can be while the controls stay in the window. */
-  --picture-width: max((100dvh - 12rem) * 1320 / 740, 34rem);
+  --picture-width: calc((100dvh - 12rem) * 1320 / 740);
   max-width: max(var(--picture-width) + 2rem, 62rem);
   min-height: 100dvh;
   margin: 0 auto;
@@ -18,4 +18,10 @@ main {
 
 @media (max-width: 44rem) {
   .picture { width: auto; margin-inline: -1rem }
+}
+
+/* On a phone that's turned sideways, the picture itself is the haul button. */
+@media (max-height: 32rem) {
+  main { --picture-width: calc((100dvh - 4.6rem) * 1320 / 740); gap: 0.2rem; padding-top: 0.2rem }
+  .hint { font-size: 0.9rem }
 }

@@ -34,3 +34,28 @@ test "the beam stops at the sheet, and goes on past its corner" {
   points = tab.attribute(css(".beam"), "points") else ""
   expect points.starts_with("600.0,150.0 270.0,470.0 384.1,470.0 515.0,276.0 ")
 }
+
+test "a reeled sheet is drawn where the rules have it" {
+  tab = player.open_evening(6)
+  expect player.x_of(tab, ".linen") == 732
+  wait(1s)
+  expect player.x_of(tab, ".linen") == 757
+}
+
+test "the picture and the haul button fit a phone and a laptop" {
+  (width, height) = each((360, 700), (768, 1000), (1366, 650))
+  tab = open_game()
+  tab.resize(width, height)
+  expect not tab.overflows_horizontally(css("html"))
+  button = tab.bounding_box("Hold to haul")
+  expect button.y + button.height <= F64(height)
+}
+
+test "aimless clicking breaks nothing" {
+  set_time_limit(2m)
+  tab = player.open_evening(3)
+  tab.set_frame_rate(10)
+  tab.run_random_steps(40)
+  (upper, lower) = pegs(tab)
+  expect upper + lower == 1200
+}

@@ -13,11 +13,15 @@ const tick_ms = 1000.0 / F64(routine.second)
 // A hidden tab gets no frames, so a longer gap than this counts as a pause.
 const longest_frame_ms = 100.0
 
+// A try begins this many ticks before a good moment to set out, so nobody waits long for one.
+const player_lead = 3 * routine.second
+const demonstration_lead = routine.second
+
 live saved = storage.slot("album", Album {})
 pub live memories = @saved.value
 
 pub var tonight = Evening(@memories.latest())
-pub var attempt = Crossing(@tonight.checked.courtyard)
+pub var attempt = @tonight.checked.crossing(player_lead)
 pub var is_demonstration = false
 pub var shows_verdict = false
 pub var shows_letters = false
@@ -36,12 +40,10 @@ pub fn visit(number: Int) {
   start_over()
 }
 
-pub fn start_over() { begin(0, false) }
+pub fn start_over() { begin(player_lead, false) }
 
-// Plays the crossing that the courtyard was checked with, from a second before its first haul.
-pub fn demonstrate() {
-  begin(routine.after(@tonight.checked.plan.start, -routine.second), true)
-}
+// Plays the crossing that the courtyard was checked with.
+pub fn demonstrate() { begin(demonstration_lead, true) }
 
 task take_over {
   run while @is_demonstration and hands.is_holding
@@ -49,8 +51,8 @@ task take_over {
   start_over()
 }
 
-fn begin(phase: routine.Phase, follows_plan: Bool) {
-  @attempt = Crossing(@tonight.checked.courtyard, phase: phase)
+fn begin(lead: Int, follows_plan: Bool) {
+  @attempt = @tonight.checked.crossing(lead)
   @is_demonstration = follows_plan
   @shows_verdict = false
   hands.release_all()

@@ -102,3 +102,9 @@ test "interrupting the demonstration gives no head start" {
   wait(3s)
   expect pegs(tab) == (180, 1020) and tab.is_disabled("Later evening")
 }
+
+test "a good moment to set out comes three seconds into a try" {
+  tab = open_evening(5)
+  sneak_across(tab, rest: 1s)
+  expect tab.is_visible("Nobody saw a thing")
+}

@@ -19,6 +19,7 @@ h2 { margin: 0; font-size: 1.7rem; font-style: italic }
 .prizes li { display: flex; gap: 0.3rem; align-items: center; margin: 0; color: #7b6570 }
 .prizes li.won { color: inherit }
 
+.afterword { margin: 0.4rem auto; max-width: 30rem; font-size: 1.15rem; text-wrap: balance }
 .notes { display: grid; grid-template-columns: repeat(auto-fit, minmax(15rem, 1fr)); gap: 0.7rem }
 
 @media (max-width: 44rem) {

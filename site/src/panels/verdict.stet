@@ -25,7 +25,7 @@ pub view Verdict() {
       for strand in Strand.all { <NoteCard attempt={game.attempt} strand={strand}/> }
     </div>
     if scraps.is_empty() {
-      <p class="aside">"The neighbors have nothing to stitch tonight."</p>
+      <p class="afterword">{game.tonight.afterword}</p>
     } else {
       <Sampler title="This evening's gossip" scraps={scraps}/>
       <Tellers scraps={scraps}/>

@@ -10,6 +10,7 @@ test "a quick, quiet crossing wins three hearts and starts no gossip" {
   expect tab.texts(css("li.won"))
     == ["Mira's note unseen", "Teo's note unseen", "Both unseen by the bell (8.5 of 10 s)"]
   expect tab.count(css(".patch")) == 0
+  expect tab.has_text(css(".afterword"), "The sock spends the night")
 }
 
 test "a slow one misses the bell" {
@@ -31,7 +32,7 @@ test "barging across is a scandal, and trying again starts afresh" {
   tab = open_game()
   haul(tab, 8.5s)
   expect tab.is_visible("The whole courtyard is talking")
-  expect tab.count(css("li.won")) == 0
+  expect tab.count(css("li.won, .afterword")) == 0
   expect tab.count(css(".patch")) == tab.count(css("mark"))
 
   tab.press("enter")

@@ -1,4 +1,4 @@
-.paper { fill: var(--paper); stroke: #3a243366 }
+.paper { fill: var(--paper); stroke: var(--night); stroke-width: 2 }
 .paper.read { stroke: #e01e45; stroke-width: 3 }
 
 text {

@@ -1,5 +1,6 @@
 text { text-anchor: middle; dominant-baseline: central }
 .name { fill: var(--cream); font-size: 13.5px }
+.dial { transform: translateX(-54px) rotate(-90deg) scale(1.15) }
 .slice { fill: none; stroke: var(--lamp); stroke-width: 15 }
 
 /* Shutters swing quickly, since the rules open and close them in a single tick. */
@@ -10,16 +11,22 @@ text { text-anchor: middle; dominant-baseline: central }
 .beam {
   fill: url(#upstairs);
   stroke: url(#upstairs);
-  fill-opacity: 0.09;
-  stroke-opacity: 0.5;
+  fill-opacity: 0.13;
+  stroke-opacity: 0.8;
   stroke-width: 1.5;
-  stroke-dasharray: 3 6;
+  stroke-dasharray: 5 5;
   stroke-linejoin: round;
 }
 
 .beam.upward { fill: url(#downstairs); stroke: url(#downstairs) }
-.beam.stirring { fill-opacity: 0.24; stroke-opacity: 1; transition: fill-opacity 1s linear }
-.beam.open { fill-opacity: 0.6; stroke-opacity: 1; stroke-dasharray: none }
+.beam.stirring { fill-opacity: 0.3; stroke-opacity: 1; transition: fill-opacity 1s linear }
+.beam.open { fill-opacity: 0.72; stroke-opacity: 1; stroke-dasharray: none }
+
+/* On a small screen the names can't be read, so the dials take their room. */
+@media (max-width: 44rem), (max-height: 32rem) {
+  .name, .nameplate { display: none }
+  .dial { transform: rotate(-90deg) scale(1.9) }
+}
 
 @media (prefers-reduced-motion: no-preference) {
   .stirring .shutter { animation: rattle 110ms infinite alternate }

@@ -61,7 +61,16 @@ view Home(neighbor: Neighbor, floor: Floor, phase: Phase) {
     <g transform="scale(-1 1)"><Shutter color={who.color}/></g>
     <rect x="-44" y="41" width="88" height="7" rx="2" fill="#ecd6b8"/>
     <g transform="translate(0 {if floor == :upstairs { -63 } else { 69 }})">
-      <rect x="-58" y="-11" width="128" height="22" rx="11" fill="#2b1d35" opacity="0.75"/>
+      <rect
+        class="nameplate"
+        x="-58"
+        y="-11"
+        width="128"
+        height="22"
+        rx="11"
+        fill="#2b1d35"
+        opacity="0.75"
+      />
       <text class="name" x="15">{who.title}</text>
       <Dial routine={neighbor.routine} phase={phase}/>
     </g>
@@ -85,7 +94,7 @@ view Shutter(color: Literal) {
 
 // The shutters are open for as long as the hand is in the bright slice.
 view Dial(routine: Routine, phase: Phase) {
-  <g transform="translate(-54 0) rotate(-90)">
+  <g class="dial">
     <circle r="17" fill="#4b3352" stroke="#ecd6b8" stroke-width="2"/>
     <circle
       class="slice"
@@ -94,7 +103,7 @@ view Dial(routine: Routine, phase: Phase) {
       stroke-dasharray="{routine.open_for} {routine.period}"
     />
     <g class="hand" transform="rotate({routine.since_opening(phase) * 360 / routine.period})">
-      <path d="M-3-3L18 0L-3 3z" fill="#fff" stroke="#2b1d35" stroke-width="1.2"/>
+      <path d="M-4-4L19 0L-4 4z" fill="#e01e45" stroke="#fff"/>
     </g>
   </g>
 }

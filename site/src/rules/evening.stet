@@ -6,7 +6,7 @@ import ./planner
 import ./safety { Checked }
 import ./story { Chapter }
 
-pub data Evening { number: Int, title: Text, hint: Text, checked: Checked }
+pub data Evening { number: Int, title: Text, hint: Text, afterword: Text, checked: Checked }
 
 // A constant is worked out at build time, so a chapter with no safe crossing stops the build.
 const courtship =
@@ -14,7 +14,13 @@ const courtship =
 
 fn stage(chapter: Chapter, number: Int) -> Evening {
   checked = planner.solve(chapter.courtyard) else panic("a chapter has no safe crossing")
-  Evening { number, title: chapter.title, hint: chapter.hint, checked }
+  Evening {
+    number,
+    title: chapter.title,
+    hint: chapter.hint,
+    afterword: chapter.afterword,
+    checked,
+  }
 }
 
 pub fn Evening.new(number: Int) -> Evening {
@@ -24,6 +30,7 @@ pub fn Evening.new(number: Int) -> Evening {
     number,
     title: ever_after.title(number),
     hint: "The wedding is in spring. Until then, there's a new courtyard every evening.",
+    afterword: "They could simply use the stairs now. They prefer the clothesline.",
     checked: ever_after.invent(number),
   }
 }

@@ -1,14 +1,15 @@
 // After the courtship the notes keep coming. Each later evening is dreamed up from its number, so
 // it's the same for everyone.
 import random { Rng }
-import ./building { Floor, Laundry, columns }
+import ./building { Floor, Laundry, columns, hang }
 import ./cast { Resident }
 import ./courtyard { Courtyard, Neighbor, Sheet }
 import ./line { Strand }
-import ./note { Note }
+import ./note { Note, middle_row }
 import ./planner
 import ./routine { Routine, Swing, second }
 import ./safety { Checked }
+import ./sight { Point }
 
 // The sizes of these lists share no factor, so it takes 1,001 notes for one to come round again.
 const openings: List<Text> = [
@@ -44,19 +45,43 @@ pub fn title(number: Int) -> Text {
 pub fn invent(number: Int) -> Checked {
   var rng = random.new(number)
   loop {
-    checked = planner.solve(sketch(edit rng, number)) else continue
+    courtyard = sketch(edit rng, number)
+    if not courtyard.neighbors.all(neighbor => has_a_fair_view(courtyard, neighbor)) { continue }
+    checked = planner.solve(courtyard) else continue
     if checked.plan.stops() >= 2 and checked.plan.hauls.size <= 18 * second { return checked }
   }
+}
+
+// A neighbor should see a good stretch of the line, and in no beam too thin for a player to notice.
+fn has_a_fair_view(courtyard: Courtyard, neighbor: Neighbor) -> Bool {
+  widths = Strand.all.flat_map(strand => beam_widths(courtyard, neighbor, strand))
+  widths.sum() >= 70 and widths.all(width => width >= 20)
+}
+
+fn beam_widths(courtyard: Courtyard, neighbor: Neighbor, strand: Strand) -> List<Int> {
+  step = 5
+  var widths = List<Int>(), width = 0
+  for x in line.left_end..=line.right_end by step {
+    spot = Point { x, y: strand.y + middle_row }
+    if courtyard.can_see(neighbor, spot, neighbor.routine.opens_at) {
+      width += step
+    } else if width > 0 {
+      widths.push(width)
+      width = 0
+    }
+  }
+
+  widths
 }
 
 fn sketch(edit rng: Rng, number: Int) -> Courtyard {
   count = 3 + number % 2
   homes = rng.sample(columns, count)
-  var neighbors = List<Neighbor>(), sheets = List<Sheet>()
+  var neighbors = List<Neighbor>(), sheets = shelters(edit rng)
   for i, who in rng.sample(Resident.all, count) {
-    floor = Floor.all[i % 2]
+    floor = Floor.all[(number / 2 + i) % 2]
     neighbors.push(move_in(edit rng, who, floor, homes[i]))
-    sheets.push(laundry_for(edit rng, floor, homes[i]))
+    if i == 0 { sheets.push(towel(edit rng, floor, homes[i])) }
   }
 
   Courtyard {
@@ -76,7 +101,7 @@ fn move_in(edit rng: Rng, who: Resident, floor: Floor, x: Int) -> Neighbor {
   routine = Routine {
     period,
     opens_at: rng.below(period),
-    open_for: period * rng.between(30, 55) / 100,
+    open_for: period * rng.between(25, 45) / 100,
   }
 
   left = max(x - rng.between(160, 320), leftmost_gaze)
@@ -85,18 +110,22 @@ fn move_in(edit rng: Rng, who: Resident, floor: Floor, x: Int) -> Neighbor {
   building.neighbor(who, floor, x, (left, right - sweep.distance), routine, sweep: sweep)
 }
 
-// Everyone has some washing in their way.
-fn laundry_for(edit rng: Rng, floor: Floor, x: Int) -> Sheet {
-  middle = x + rng.between(-10, 10)
-  if rng.chance(0.4) {
-    towel: Laundry = if floor == :upstairs { :high_towel } else { :low_towel }
-    drift = Swing { distance: if rng.chance(0.4) { 45 } else { 0 } }
-    return building.hang(towel, middle, rng.between(60, 80), drift: drift)
-  }
+// The notes are always mirror images of each other, so sheets come in pairs that hide both at once.
+fn shelters(edit rng: Rng) -> List<Sheet> {
+  middle = (line.left_end + line.right_end) / 2
+  spread = rng.between(105, 230)
+  width = rng.between(120, 136)
+  left: Laundry = if rng.chance(0.3) { :short_sheet } else { :long_sheet }
+  var sheets: List<Sheet> = [
+    hang(left, middle - spread, width),
+    hang(:long_sheet, middle + spread, width),
+  ]
+  if spread >= 180 { sheets.push(hang(:long_sheet, middle, 120)) }
+  sheets
+}
 
-  building.hang(
-    if rng.chance(0.3) { :short_sheet } else { :long_sheet },
-    middle,
-    rng.between(100, 126),
-  )
+fn towel(edit rng: Rng, floor: Floor, x: Int) -> Sheet {
+  laundry: Laundry = if floor == :upstairs { :high_towel } else { :low_towel }
+  drift = Swing { distance: if rng.chance(0.5) { 50 } else { 0 } }
+  hang(laundry, x + rng.between(-30, 10), rng.between(50, 70), drift: drift)
 }

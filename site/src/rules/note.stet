@@ -10,6 +10,8 @@ const first_row = 21
 const row_height = 15
 const word_gap = 4
 
+pub const middle_row = first_row + row_height
+
 // `middle` is measured from the peg.
 pub data Word { text: Text, middle: Point, width: Int }
 

@@ -43,6 +43,11 @@ pub fn check(take courtyard: Courtyard, take plan: Plan) -> Checked? {
   Checked { courtyard, plan }
 }
 
+// A fresh crossing, `lead` ticks before the plan would set out.
+pub fn Checked.crossing(self, lead: Int) -> Crossing {
+  Crossing(@courtyard, phase: routine.after(@plan.start, -lead))
+}
+
 // The bell rings this many ticks after the first haul, which leaves the plan some time to spare.
 pub fn Checked.bell(self) -> Int {
   claim result >= @plan.hauls.size + 2 * second

@@ -4,7 +4,8 @@ import ./courtyard { Courtyard }
 import ./note { Note }
 import ./routine { Swing, second }
 
-pub data Chapter { title: Text, hint: Text, courtyard: Courtyard }
+// The afterword is told when both notes arrive unseen.
+pub data Chapter { title: Text, hint: Text, afterword: Text, courtyard: Courtyard }
 
 pub const chapters: List<Chapter> = [
   sock,
@@ -21,6 +22,7 @@ pub const chapters: List<Chapter> = [
 const sock = Chapter {
   title: "The Sock",
   hint: "Get both love notes across unread. Haul while her shutters are shut, and stop behind the sheet.",
+  afterword: "The sock spends the night on Mira's windowsill. Teo goes about with one cold foot, beaming.",
   courtyard: Courtyard {
     neighbors: [neighbor(:bruna, :upstairs, 600, (270, 930), shutters(6s, open_for: 2.2s))],
     sheets: [hang(:long_sheet, 600, 170)],
@@ -32,6 +34,7 @@ const sock = Chapter {
 const ransom = Chapter {
   title: "The Ransom",
   hint: "Two neighbors take turns. The dial by each window shows when it will open.",
+  afterword: "Mira sings a little louder. Teo is seen borrowing a ladder.",
   courtyard: Courtyard {
     neighbors: [
       neighbor(:bruna, :upstairs, 450, (245, 680), shutters(6s)),
@@ -46,6 +49,7 @@ const ransom = Chapter {
 const figs = Chapter {
   title: "The Figs",
   hint: "A small towel near a window casts a wide shadow. Shade is as safe as cloth.",
+  afterword: "She saves him the last fig, and then eats it, and then feels dreadful.",
   courtyard: Courtyard {
     neighbors: [neighbor(:anselmo, :downstairs, 600, (260, 940), shutters(6s, open_for: 2.6s))],
     sheets: [hang(:low_towel, 600, 84)],
@@ -57,13 +61,14 @@ const figs = Chapter {
 const dance = Chapter {
   title: "The Dance",
   hint: "Little Nino peeks often, but never for long. Hop from sheet to sheet.",
+  afterword: "At midnight there are two shadows behind the chapel, and one keeps saying sorry.",
   courtyard: Courtyard {
     neighbors: [
       neighbor(:nino, :upstairs, 600, (260, 940), shutters(3s, open_for: 1.3s)),
-      neighbor(:baker, :downstairs, 900, (800, 940), shutters(4s, opens_at: 0.5s)),
+      neighbor(:baker, :downstairs, 900, (800, 960), shutters(4s, opens_at: 0.5s)),
     ],
     sheets: [
-      hang(:short_sheet, 460, 100), hang(:long_sheet, 600, 104), hang(:long_sheet, 745, 110),
+      hang(:short_sheet, 425, 116), hang(:long_sheet, 600, 110), hang(:long_sheet, 775, 116),
     ],
     upper_note: Note("Meet me behind / the chapel / at midnight."),
     lower_note: Note("Be warned. I / dance like a / drunken goat."),
@@ -73,6 +78,7 @@ const dance = Chapter {
 const shoes = Chapter {
   title: "The Ruined Shoes",
   hint: "The Colonel sweeps his spyglass to and fro. Hide, and let it pass over you.",
+  afterword: "The shoes go on the mantelpiece. The scarf is not returned.",
   courtyard: Courtyard {
     neighbors: [
       neighbor(:colonel, :upstairs, 600, (260, 420), shutters(12s, open_for: 9s), sweep: Swing {
@@ -88,6 +94,7 @@ const shoes = Chapter {
 const mother = Chapter {
   title: "Mother Suspects",
   hint: "Widow Pia hardly blinks, but someone is reeling a sheet along. Travel with it.",
+  afterword: "Mira's mother says nothing, and hangs out an extra sheet.",
   courtyard: Courtyard {
     neighbors: [
       neighbor(:pia, :upstairs, 750, (630, 870), shutters(12s, opens_at: 3s, open_for: 11s)),
@@ -101,12 +108,14 @@ const mother = Chapter {
 const confession = Chapter {
   title: "The Confession",
   hint: "What hides you from upstairs may not hide you from downstairs.",
+  afterword: "Neither of them burns anything.",
   courtyard: Courtyard {
     neighbors: [
-      neighbor(:bruna, :upstairs, 450, (250, 640), shutters(6s, open_for: 2.5s)),
-      neighbor(:baker, :downstairs, 750, (540, 960), shutters(6s, opens_at: 1.5s, open_for: 2.5s)),
+      neighbor(:bruna, :upstairs, 450, (250, 680), shutters(6s, open_for: 2.5s)),
+      neighbor(:baker, :downstairs, 750, (520, 960), shutters(6s, opens_at: 0.5s, open_for: 2.5s)),
+      neighbor(:anselmo, :downstairs, 450, (390, 510), shutters(12s, open_for: 3s)),
     ],
-    sheets: [hang(:high_towel, 440, 66), hang(:low_towel, 755, 70), hang(:long_sheet, 600, 140)],
+    sheets: [hang(:high_towel, 452, 62), hang(:low_towel, 750, 66), hang(:long_sheet, 600, 120)],
     upper_note: Note("I am shameless / and I love you. / Burn this."),
     lower_note: Note("Guilty secret. / I have loved you / since the sock."),
   },
@@ -115,6 +124,7 @@ const confession = Chapter {
 const question = Chapter {
   title: "The Question",
   hint: "Word has got round. Watch for a while first: the clock waits for your first haul.",
+  afterword: "The two questions pass each other in the middle. Nobody sleeps.",
   courtyard: Courtyard {
     neighbors: [
       neighbor(:pia, :upstairs, 300, (330, 560), shutters(6s, open_for: 3.5s)),
@@ -141,6 +151,7 @@ const question = Chapter {
 const answer = Chapter {
   title: "The Answer",
   hint: "Everyone is home tonight. Take it one shelter at a time.",
+  afterword: "They tell the neighbors themselves, and everyone pretends to have known all along.",
   courtyard: Courtyard {
     neighbors: [
       neighbor(:bruna, :upstairs, 300, (310, 500), shutters(6s, open_for: 3s)),
