@@ -18,8 +18,14 @@ fn press(event: KeyEvent) {
   }
 }
 
+fn release(event: KeyEvent) {
+  // Some browsers press the focused button when Space comes up, even though it went down to haul.
+  if event.key == " " and hands.is_holding and not game.shows_verdict { event.prevent_default() }
+  hands.release(:key(event.key))
+}
+
 view Page() {
-  <main on.keydown={press(event)} on.keyup={hands.release(:key(event.key))}>
+  <main on.keydown={press(event)} on.keyup={release(event)}>
     <Masthead/>
     <p class="hint" role="status">
       if game.is_demonstration {

@@ -9,7 +9,10 @@ pub data Letter { key strand: Strand, text: Text? }
 pub data Exchange { key number: Int, title: Text, letters: List<Letter>, memory: Memory }
 
 pub fn exchanges(album: Album) -> List<Exchange> {
-  album.evenings.keys().sorted().map(number => {
+  // A save that's been edited by hand may name evenings that can't be reached.
+  latest = album.latest()
+  numbers = album.evenings.keys().filter(number => 1 <= number <= latest)
+  numbers.sorted().map(number => {
     memory = album.memory(number)
     letters = Strand.all.map(strand => letter(number, strand, memory))
     Exchange { number, title: evening.title(number), letters, memory }
