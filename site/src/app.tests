@@ -59,3 +59,16 @@ test "aimless clicking breaks nothing" {
   (upper, lower) = pegs(tab)
   expect upper + lower == 1200
 }
+
+test "the Colonel's beam sweeps with his spyglass" {
+  tab = player.open_evening(5)
+  expect tab.attribute(css(".beam"), "points")?.ends_with(" 922.0,470.0") == true
+  wait(1s)
+  expect tab.attribute(css(".beam"), "points")?.ends_with(" 870.0,470.0") == true
+}
+
+test "the rope's stripes travel clockwise with the notes" {
+  tab = open_game()
+  haul(tab, 1s)
+  expect tab.attribute(css("[stroke-dashoffset]"), "stroke-dashoffset") == "-120"
+}

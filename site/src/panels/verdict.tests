@@ -51,3 +51,14 @@ test "a press that outlasts the haul button doesn't haul the next try" {
   wait(500ms)
   expect pegs(tab) == (180, 1020)
 }
+
+test "the tellers share out the gossip between them" {
+  tab = player.open_evening(9)
+  haul(tab, 8.5s)
+  quotes = tab.texts(css(".tellers q"))
+  told = quotes.flat_map(
+    quote => quote.replace("…", "").replace("!", "").words().list().map(word => "{word}")
+  )
+  expect quotes.size > 1
+  expect told.sorted() == tab.texts(css(".patch")).sorted()
+}
