@@ -48,11 +48,11 @@ neighbor who tells it, and that if a note is unseen, all the gossip comes from t
 Dropping a word's punctuation, and saving and showing the gossip, are tested.
 
 **Every courtyard is checked for a safe crossing.** A search proposes a crossing, which is then
-rehearsed with the game's own rules. That's done at build time for the nine evenings, and as each
-later one is invented. It's proved that no evening can hold a courtyard that hasn't passed: the notes
+rehearsed with the game's own rules. That's checked each time an evening is opened.
+It's proved that no evening can hold a courtyard that hasn't passed: the notes
 arrived with nothing read, and the test for being in view never fires while they wait at the
 balconies. That the search finds a courtyard at all, and that its crossing beats the bell, is tested
-for evenings 10 to 59. It's also tested that none of the first nine can be crossed unseen by just
+for evenings 1 to 59. It's also tested that none of the first nine can be crossed unseen by just
 holding on, from starts a twentieth of a second apart.
 
 It's proved too that a note wins its heart exactly if it arrives unseen, and that recording a try

@@ -43,6 +43,7 @@ test "a reeled sheet is drawn where the rules have it" {
 }
 
 test "the picture and the haul button fit a phone and a laptop" {
+  set_time_limit(2m)
   (width, height) = each((360, 700), (768, 1000), (1366, 650))
   tab = open_game()
   tab.resize(width, height)

@@ -8,10 +8,6 @@ import ./story { Chapter }
 
 pub data Evening { number: Int, title: Text, hint: Text, afterword: Text, checked: Checked }
 
-// A constant is worked out at build time, so a chapter with no safe crossing stops the build.
-const courtship =
-  List.filled_by(story.chapters.size, index => stage(story.chapters[index], index + 1))
-
 fn stage(chapter: Chapter, number: Int) -> Evening {
   checked = planner.solve(chapter.courtyard) else panic("a chapter has no safe crossing")
   Evening {
@@ -24,7 +20,7 @@ fn stage(chapter: Chapter, number: Int) -> Evening {
 }
 
 pub fn Evening.new(number: Int) -> Evening {
-  if number <= courtship.size { return courtship[number - 1] }
+  if story.chapters.get(number - 1) is some(chapter) { return stage(chapter, number) }
 
   Evening {
     number,

@@ -30,9 +30,9 @@ test "every note fits its paper" {
   for number in 10..1011 { expect fits_its_paper(ever_after.note(number, strand)) }
 }
 
-test "later evenings are invented with a crossing that wins every heart" {
+test "every evening comes with a crossing that wins every heart" {
   set_time_limit(2m)
-  for number in 10..60 {
+  for number in 1..60 {
     checked = Evening(number).checked
     outcome = safety.rehearse(checked.courtyard, checked.plan)
     expect hearts.earned(outcome, checked.bell()).count() == 3
