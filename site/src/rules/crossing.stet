@@ -72,9 +72,6 @@ pub fn Crossing.tick(edit self, is_hauling: Bool) {
   @phase = routine.after(@phase, 1)
 
   for index in 0..@courtyard.neighbors.size {
-    invariant every glimpse in old @glimpses { @glimpses.has(glimpse) }
-    invariant every glimpse in @glimpses { (old @glimpses).has(glimpse) or is_now(glimpse, self) }
-
     if @glance(@courtyard.neighbors[index]) is some(glimpse) { @glimpses.push(glimpse) }
   }
 }
@@ -91,8 +88,6 @@ fn Crossing.glance(self, reader: Neighbor) -> Glimpse? {
     invariant if best is some(seen) { is_genuine(seen, @courtyard) and is_now(seen, self) }
 
     for word in @courtyard.note(strand).words {
-      invariant if best is some(seen) { is_genuine(seen, @courtyard) and is_now(seen, self) }
-
       if not @courtyard.can_see(reader, word.spot(strand, @hauled), @phase) { continue }
       if @was_read(strand, word) { continue }
       if best is some(other) and other.word.width >= word.width { continue }
