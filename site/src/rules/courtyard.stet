@@ -47,6 +47,12 @@ pub fn Courtyard.can_see(self, neighbor: Neighbor, spot: Point, phase: Phase) ->
 
 // Whether anyone can see any word of either note.
 pub fn Courtyard.exposes(self, hauled: Hauled, phase: Phase) -> Bool {
+  claim result == any neighbor in @neighbors {
+    any strand: Strand {
+      any word in @note(strand).words { @can_see(neighbor, word.spot(strand, hauled), phase) }
+    }
+  }
+
   for neighbor in @neighbors {
     if not neighbor.routine.is_open(phase) { continue }
     for strand in Strand.all {

@@ -58,6 +58,30 @@ spec fn is_now(glimpse: Glimpse, crossing: Crossing) -> Bool {
   glimpse.hauled == crossing.hauled and glimpse.phase == crossing.phase
 }
 
+// This resident is still on a word, which they may have begun at this very tick.
+spec fn is_reading(who: Resident, crossing: Crossing) -> Bool {
+  any glimpse in crossing.glimpses {
+    glimpse.reader.who == who and crossing.elapsed - glimpse.elapsed < reading_ticks
+  }
+}
+
+// The neighbor can see this word, and nobody has read it yet.
+spec fn is_new_to(neighbor: Neighbor, strand: Strand, word: Word, crossing: Crossing) -> Bool {
+  crossing.courtyard.can_see(neighbor, word.spot(strand, crossing.hauled), crossing.phase)
+    and not crossing.was_read(strand, word)
+}
+
+spec fn sees_nothing_new(neighbor: Neighbor, strand: Strand, crossing: Crossing) -> Bool {
+  every word in crossing.courtyard.note(strand).words {
+    not is_new_to(neighbor, strand, word, crossing)
+  }
+}
+
+spec fn can_read_no_more(neighbor: Neighbor, crossing: Crossing) -> Bool {
+  is_reading(neighbor.who, crossing)
+    or every strand: Strand { sees_nothing_new(neighbor, strand, crossing) }
+}
+
 pub fn Crossing.tick(edit self, is_hauling: Bool) {
   claim @hauled == min(old @hauled + (if is_hauling { line.pace } else { 0 }), line.travel)
   claim identical(@courtyard, old @courtyard)
@@ -65,6 +89,16 @@ pub fn Crossing.tick(edit self, is_hauling: Bool) {
   // Nothing is forgotten, and whatever's new was seen where the line is now, at this very tick.
   claim every glimpse in old @glimpses { @glimpses.has(glimpse) }
   claim every glimpse in @glimpses { (old @glimpses).has(glimpse) or is_now(glimpse, self) }
+
+  // No neighbor passes up a word that's in view, unless they're busy with another.
+  claim if not old @has_arrived() {
+    every neighbor in @courtyard.neighbors { can_read_no_more(neighbor, self) }
+  }
+
+  // So nobody gets away with a clean record after even one tick in view.
+  claim if not old @has_arrived() and @courtyard.exposes(@hauled, @phase) {
+    not @glimpses.is_empty()
+  }
 
   if @has_arrived() { return }
   if is_hauling { @hauled = min(@hauled + line.pace, line.travel) }
@@ -80,14 +114,27 @@ pub fn Crossing.tick(edit self, is_hauling: Bool) {
 fn Crossing.glance(self, reader: Neighbor) -> Glimpse? {
   proved require @courtyard.neighbors.has(reader)
   claim if result is some(glimpse) { is_genuine(glimpse, @courtyard) and is_now(glimpse, self) }
+  claim if result is some(glimpse) { glimpse.reader == reader and glimpse.elapsed == @elapsed }
+  claim if result is none { can_read_no_more(reader, self) }
 
   if @recent_glimpse(reader.who, reading_ticks) is not none { return none }
 
   var best: Glimpse? = none
-  for strand in Strand.all {
+  for at, strand in Strand.all {
+    invariant if best is none {
+      every done in Strand.all[..at] { sees_nothing_new(reader, done, self) }
+    }
+
     invariant if best is some(seen) { is_genuine(seen, @courtyard) and is_now(seen, self) }
 
-    for word in @courtyard.note(strand).words {
+    spec had_none = best is none
+    for place, word in @courtyard.note(strand).words {
+      invariant if best is none {
+        had_none and every done in @courtyard.note(strand).words[..place] {
+          not is_new_to(reader, strand, done, self)
+        }
+      }
+
       if not @courtyard.can_see(reader, word.spot(strand, @hauled), @phase) { continue }
       if @was_read(strand, word) { continue }
       if best is some(other) and other.word.width >= word.width { continue }

@@ -49,3 +49,13 @@ test "something has been read exactly if something has been in view" (moves: Lis
     }
   }
 }
+
+test "in a full house, each neighbor reads a word of their own at the same tick" {
+  everyone = Resident.all.map(who => Neighbor { ..bruna, who })
+  courtyard = Courtyard { ..yard(everyone, []), upper_note: Note("a b c d e") }
+  var crossing = Crossing(courtyard, phase: 360)
+  run(edit crossing, true, 210)
+  run(edit crossing, false, 150)
+  expect crossing.glimpses.map(it => it.reader.who) == Resident.all
+  expect words_read(crossing) == ["good", "soup", "a", "b", "c", "d"]
+}
