@@ -86,6 +86,14 @@ pub fn Crossing.tick(edit self, is_hauling: Bool) {
   claim @hauled == min(old @hauled + (if is_hauling { line.pace } else { 0 }), line.travel)
   claim identical(@courtyard, old @courtyard)
 
+  // Time passes until the notes arrive, and the clock counts it from the first haul.
+  claim if old @has_arrived() {
+    identical(self, old self)
+  } else {
+    @phase == (old @phase + 1) % routine.round
+      and @elapsed == old @elapsed + (if @hauled > 0 { 1 } else { 0 })
+  }
+
   // Nothing is forgotten, and whatever's new was seen where the line is now, at this very tick.
   claim every glimpse in old @glimpses { @glimpses.has(glimpse) }
   claim every glimpse in @glimpses { (old @glimpses).has(glimpse) or is_now(glimpse, self) }
@@ -95,9 +103,9 @@ pub fn Crossing.tick(edit self, is_hauling: Bool) {
     every neighbor in @courtyard.neighbors { can_read_no_more(neighbor, self) }
   }
 
-  // So nobody gets away with a clean record after even one tick in view.
-  claim if not old @has_arrived() and @courtyard.exposes(@hauled, @phase) {
-    not @glimpses.is_empty()
+  // So the record stays clean for exactly as long as nothing is in view.
+  claim if not old @has_arrived() {
+    @glimpses.is_empty() == (old @glimpses.is_empty() and not @courtyard.exposes(@hauled, @phase))
   }
 
   if @has_arrived() { return }

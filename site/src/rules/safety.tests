@@ -1,3 +1,4 @@
+import ./cast { Resident }
 import ./courtyard { Neighbor }
 import ./samples { bruna, yard }
 import ./sight { Cone }
@@ -9,6 +10,17 @@ test "a plan passes only if it arrives, and unseen" {
   expect check(courtyard, dash(228, 420)) is not none
   expect check(courtyard, dash(227, 420)) is none
   expect check(courtyard, dash(228, 419)) is none
+}
+
+test "a plan is refused if any one of six neighbors would see it" {
+  watcher = Resident.all[each(0..6)]
+  looks_up = Cone { ..bruna.gaze, far_y: 0 }
+  neighbors = Resident.all.map(who => {
+    Neighbor { ..bruna, who, gaze: if who == watcher { bruna.gaze } else { looks_up } }
+  })
+
+  expect check(yard(neighbors, []), dash(228, 420)) is not none
+  expect check(yard(neighbors, []), dash(227, 420)) is none
 }
 
 test "a courtyard is refused if a note can be read while it waits at its balcony" {
