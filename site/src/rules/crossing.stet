@@ -25,6 +25,12 @@ spec fn is_genuine(glimpse: Glimpse, courtyard: Courtyard) -> Bool {
     and courtyard.can_see(glimpse.reader, spot, glimpse.phase)
 }
 
+// No word is read twice, and nobody begins a word before they've finished their last.
+spec fn can_follow(earlier: Glimpse, later: Glimpse) -> Bool {
+  (earlier.strand != later.strand or earlier.word != later.word)
+    and (earlier.reader.who != later.reader.who or later.elapsed - earlier.elapsed >= reading_ticks)
+}
+
 pub type Crossing {
   pub readonly courtyard: Courtyard,
   pub readonly hauled: Hauled = 0,
@@ -34,6 +40,9 @@ pub type Crossing {
   pub readonly glimpses: List<Glimpse> = [],
 }
   claim every glimpse in @glimpses { is_genuine(glimpse, @courtyard) }
+  claim every later in 0..@glimpses.size {
+    every earlier in 0..later { can_follow(@glimpses[earlier], @glimpses[later]) }
+  }
 
 pub fn Crossing.new(take courtyard: Courtyard, phase: Phase = 0) -> Crossing {
   Crossing { courtyard, phase }
@@ -123,6 +132,10 @@ fn Crossing.glance(self, reader: Neighbor) -> Glimpse? {
   proved require @courtyard.neighbors.has(reader)
   claim if result is some(glimpse) { is_genuine(glimpse, @courtyard) and is_now(glimpse, self) }
   claim if result is some(glimpse) { glimpse.reader == reader and glimpse.elapsed == @elapsed }
+  claim if result is some(glimpse) {
+    every earlier in @glimpses { can_follow(earlier, glimpse) }
+  }
+
   claim if result is none { can_read_no_more(reader, self) }
 
   if @recent_glimpse(reader.who, reading_ticks) is not none { return none }

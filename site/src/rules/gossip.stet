@@ -9,6 +9,10 @@ Scrap is Json
 // The words of both notes, in the order that they were glimpsed.
 pub fn rumor(crossing: Crossing) -> List<Scrap> {
   claim result.size == crossing.glimpses.size
+  claim every i, glimpse in crossing.glimpses {
+    result[i].text == glimpse.word.text and result[i].teller == glimpse.reader.who
+  }
+
   claim every scrap in result {
     any glimpse in crossing.glimpses {
       glimpse.word.text == scrap.text and glimpse.reader.who == scrap.teller
@@ -21,12 +25,20 @@ pub fn rumor(crossing: Crossing) -> List<Scrap> {
 // One resident's share of the rumor.
 pub fn told_by(scraps: [Scrap], teller: Resident) -> List<Scrap> {
   claim every scrap in result { scraps.has(scrap) and scrap.teller == teller }
+  claim every scrap in scraps {
+    if scrap.teller == teller {
+      result.count(it => it == scrap) == scraps.count(it => it == scrap)
+    }
+  }
 
   scraps.filter(scrap => scrap.teller == teller)
 }
 
 // Nobody pronounces the punctuation.
 pub fn Scrap.spoken(self) -> Text {
+  spec has_mark = @text.size > 0 and @text[@text.size - 1] is '.' | ',' | '!' | '?'
+  claim result.bytes == @text.bytes[..@text.size - (if has_mark { 1 } else { 0 })]
+
   match @text.bytes.last() {
     some('.' | ',' | '!' | '?') => @text[..@text.size - 1]
     else => @text

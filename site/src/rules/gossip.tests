@@ -1,4 +1,5 @@
-import ./courtyard { Neighbor }
+import ./courtyard { Courtyard, Neighbor }
+import ./note { Note }
 import ./samples { bruna, run, yard }
 
 test "two neighbors who look at once each bring their own words" {
@@ -17,4 +18,17 @@ test "a word loses its punctuation, and nothing else" {
   spoken =
     ["me?", "Yes!", "dear,", "aunt's", "I"].map(text => Scrap { text, teller: :pia }.spoken())
   expect spoken == ["me", "Yes", "dear", "aunt's", "I"]
+}
+
+test "a word is told as often as it's written, however long it hangs in view" {
+  courtyard = Courtyard {
+    ..yard([bruna], []),
+    upper_note: Note("yes yes"),
+    lower_note: Note("yes soup"),
+  }
+
+  var crossing = Crossing(courtyard, phase: 360)
+  run(edit crossing, true, 210)
+  run(edit crossing, false, 2000)
+  expect rumor(crossing).map(it => it.text) == ["soup", "yes", "yes", "yes"]
 }
