@@ -94,5 +94,8 @@ pub fn Checked.crossing(self, lead: Int) -> Crossing {
 pub fn Checked.bell(self) -> Int {
   claim result >= @plan.hauls.size + 2 * second
 
+  // It's a whole number of seconds, since that's how the page shows it.
+  claim result < @plan.hauls.size + 3 * second and result % second == 0
+
   (@plan.hauls.size.ceil_div(second) + 2) * second
 }
