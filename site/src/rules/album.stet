@@ -11,14 +11,31 @@ Memory is Json
 pub data Album { evenings: Map<Int, Memory> = Map() }
 Album is Json
 
-pub fn Album.memory(self, number: Int) -> Memory { @evenings.get(number) else Memory {} }
+pub fn Album.memory(self, number: Int) -> Memory {
+  claim if @evenings.get(number) is some(memory) {
+    result == memory
+  } else {
+    not has_a_heart(result) and result.gossip.is_empty()
+  }
+
+  @evenings.get(number) else Memory {}
+}
+
+spec fn has_a_heart(memory: Memory) -> Bool {
+  memory.hearts.upper or memory.hearts.lower or memory.hearts.bell
+}
 
 pub fn Album.record(edit self, number: Int, won: Hearts, gossip: [Scrap]) {
   spec before = old @memory(number).hearts
   claim @memory(number).hearts.upper == (before.upper or won.upper)
   claim @memory(number).hearts.lower == (before.lower or won.lower)
   claim @memory(number).hearts.bell == (before.bell or won.bell)
+  claim @memory(number).gossip
+    == if gossip.is_empty() { old @memory(number).gossip } else { gossip }
   claim every other, memory in old @evenings { other == number or @evenings.get(other) == memory }
+  claim every other: Int {
+    @evenings.has(other) == (other == number or (old @evenings).has(other))
+  }
 
   edit memory = @evenings.get_or_insert(number, Memory {})
   if won.upper { memory.hearts.upper = true }
@@ -29,6 +46,9 @@ pub fn Album.record(edit self, number: Int, won: Hearts, gossip: [Scrap]) {
 
 // The last evening that can be played. It takes one heart to move on to the next.
 pub fn Album.latest(self) -> Int {
+  claim result >= 1 and not has_a_heart(@memory(result))
+  claim every earlier in 1..result { has_a_heart(@memory(earlier)) }
+
   var number = 1
   while @memory(number).hearts.count() > 0 { number += 1 }
   number

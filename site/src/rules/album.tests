@@ -10,3 +10,16 @@ test "an evening opens once the one before has a heart, and a bad try takes noth
   album.record(1, Hearts {}, scandal)
   expect (album.latest(), album.letter_count()) == (3, 3)
 }
+
+test "an evening keeps its latest gossip, which a quiet try doesn't erase" {
+  var album = Album {}
+  latest = [Scrap { text: "figs", teller: :pia }]
+  album.record(1, Hearts {}, [Scrap { text: "goat", teller: :nino }])
+  album.record(1, Hearts {}, latest)
+  album.record(1, Hearts { upper: true, lower: true }, [])
+  expect album.memory(1).gossip == latest
+}
+
+test "an album reads back as it was saved" (album: Album) {
+  expect json.try_decode<Album>(json.encode(album)) == album
+}
