@@ -54,7 +54,14 @@ pub fn Album.latest(self) -> Int {
   number
 }
 
+// Like the correspondence, this leaves out any evening in a save that can't be reached.
 pub fn Album.letter_count(self) -> Int {
-  @evenings.count((_, memory) => memory.hearts.upper)
-    + @evenings.count((_, memory) => memory.hearts.lower)
+  var count = 0
+  for number in 1..=@latest() {
+    won = @memory(number).hearts
+    if won.upper { count += 1 }
+    if won.lower { count += 1 }
+  }
+
+  count
 }

@@ -8,7 +8,33 @@ pub data Letter { key strand: Strand, text: Text? }
 
 pub data Exchange { key number: Int, title: Text, letters: List<Letter>, memory: Memory }
 
+// The letter is that evening's note if the note has won its heart, and otherwise it's a gap.
+spec fn is_deserved(letter: Letter, number: Int, strand: Strand, memory: Memory) -> Bool {
+  letter.strand == strand
+    and if memory.hearts.keeps(strand) {
+      letter.text == evening.note(number, strand).text()
+    } else {
+      letter.text is none
+    }
+}
+
+spec fn is_true_to(exchange: Exchange, album: Album) -> Bool {
+  album.evenings.get(exchange.number) == exchange.memory
+    and exchange.letters.size == 2
+    and is_deserved(exchange.letters[0], exchange.number, :upper, exchange.memory)
+    and is_deserved(exchange.letters[1], exchange.number, :lower, exchange.memory)
+}
+
 pub fn exchanges(album: Album) -> List<Exchange> {
+  claim every exchange in result { is_true_to(exchange, album) }
+
+  // Each evening that has been reached and played is there once, in order.
+  claim every number, _ in album.evenings {
+    (any exchange in result { exchange.number == number }) == (1 <= number <= album.latest())
+  }
+
+  claim every i in 1..result.size { result[i - 1].number < result[i].number }
+
   // A save that's been edited by hand may name evenings that can't be reached.
   latest = album.latest()
   numbers = album.evenings.keys().filter(number => 1 <= number <= latest)
@@ -20,6 +46,8 @@ pub fn exchanges(album: Album) -> List<Exchange> {
 }
 
 fn letter(number: Int, strand: Strand, memory: Memory) -> Letter {
+  claim is_deserved(result, number, strand, memory)
+
   if not memory.hearts.keeps(strand) { return Letter { strand, text: none } }
   Letter { strand, text: evening.note(number, strand).text() }
 }
