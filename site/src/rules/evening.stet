@@ -20,6 +20,14 @@ fn stage(chapter: Chapter, number: Int) -> Evening {
 }
 
 pub fn Evening.new(number: Int) -> Evening {
+  claim terminates
+
+  // The album files a try under this number, and the correspondence looks its notes up by it.
+  claim result.number == number
+  claim every strand: Strand {
+    result.checked.courtyard.note(strand) == note(number, strand)
+  }
+
   if story.chapters.get(number - 1) is some(chapter) { return stage(chapter, number) }
 
   Evening {

@@ -10,6 +10,7 @@ import ./planner
 import ./routine { Routine, Swing, second }
 import ./safety { Checked }
 import ./sight { Point }
+import ./story
 
 // The sizes of these lists share no factor, so it takes 1,001 notes for one to come round again.
 const openings: List<Text> = [
@@ -40,15 +41,37 @@ pub fn title(number: Int) -> Text {
   "The {subject[..1].upper_ascii()}{subject[1..]}"
 }
 
+// The first 3,000 invented evenings take 28 sketches on average, and none takes more than 366.
+const most_sketches = 1000
+
 // Sketches courtyards until one has a safe crossing that takes some skill but not too much
-// patience.
-pub fn invent(number: Int) -> Checked {
+// patience, or until it runs out of tries.
+pub fn invent(number: Int, tries: Size = most_sketches) -> Checked {
+  claim terminates
+  claim sketch.calls.size <= tries
+  claim carries_notes_of(number, result.courtyard)
+
   var rng = random.new(number)
-  loop {
+  for _ in 0..tries {
     courtyard = sketch(edit rng, number)
     if not courtyard.neighbors.all(neighbor => has_a_fair_view(courtyard, neighbor)) { continue }
     checked = planner.solve(courtyard) else continue
     if checked.plan.stops() >= 2 and checked.plan.hauls.size <= 18 * second { return checked }
+  }
+
+  planner.solve(spare(number)) else panic("the spare courtyard has no safe crossing")
+}
+
+spec fn carries_notes_of(number: Int, courtyard: Courtyard) -> Bool {
+  courtyard.upper_note == note(number, :upper) and courtyard.lower_note == note(number, :lower)
+}
+
+// If no sketch will do, the evening's notes cross a courtyard from the story.
+fn spare(number: Int) -> Courtyard {
+  Courtyard {
+    ..story.ransom.courtyard,
+    upper_note: note(number, :upper),
+    lower_note: note(number, :lower),
   }
 }
 

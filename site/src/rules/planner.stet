@@ -15,6 +15,8 @@ const last_step = line.travel / step_length
 const stop_cost = 6
 
 pub fn solve(take courtyard: Courtyard) -> Checked? {
+  claim if result is some(checked) { checked.courtyard == courtyard }
+
   plan = try search(danger_map(courtyard))
   safety.check(courtyard, plan)
 }
@@ -57,6 +59,8 @@ fn search(danger: [Bool]) -> Plan? {
   var is_settled = List.filled(2 * danger.size, false)
   var settled = List<Node>()
   while waiting.pop(is_cheaper) is some(node) {
+    decreases (is_settled.count(it => not it), waiting.size)
+
     place = cell(node.step, node.beat)
     state = if node.is_hauling { 2 * place + 1 } else { 2 * place }
     if danger[place] or is_settled[state] { continue }
@@ -75,9 +79,15 @@ fn search(danger: [Bool]) -> Plan? {
 
 fn retrace(settled: [Node], last: Node) -> Plan {
   var hauls = List<Bool>(), node = last
+
+  // A node's parent is among those that were settled before it.
+  var earlier = settled[..]
   while node.parent is some(parent) {
+    decreases earlier.size
+
     hauls.grow_by(beat_ticks, node.is_hauling)
-    node = settled[parent]
+    node = earlier[parent]
+    earlier = earlier[..parent]
   }
 
   Plan { start: node.beat * beat_ticks, hauls: hauls.reversed() }

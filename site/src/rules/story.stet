@@ -31,7 +31,7 @@ const sock = Chapter {
   },
 }
 
-const ransom = Chapter {
+pub const ransom = Chapter {
   title: "The Ransom",
   hint: "Two neighbors take turns. The dial by each window shows when it will open.",
   afterword: "Mira sings a little louder. Teo is seen borrowing a ladder.",
