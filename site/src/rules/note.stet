@@ -41,6 +41,13 @@ pub fn Word.spot(self, strand: Strand, hauled: Hauled) -> Point {
   Point { x: peg.x + @middle.x, y: peg.y + @middle.y }
 }
 
+// The words that the neighbors read move with their strands, just as the pegs do.
+pub proof fn words_ride_their_strands(word: Word, from: Hauled, to: Hauled) {
+  claim word.spot(:upper, to).x - word.spot(:upper, from).x == to - from
+  claim word.spot(:lower, to).x - word.spot(:lower, from).x == from - to
+  claim every strand: Strand { word.spot(strand, to).y == word.spot(strand, from).y }
+}
+
 // The picture fits each word to this width, so the rules don't depend on anyone's fonts.
 fn measure(text: Str) -> Int { text.bytes.sum(letter_width) }
 

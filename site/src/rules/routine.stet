@@ -22,6 +22,13 @@ pub fn Routine.since_opening(self, phase: Phase) -> Int { (phase - @opens_at).fl
 
 pub fn Routine.is_open(self, phase: Phase) -> Bool { @since_opening(phase) < @open_for }
 
+// In every period, the shutters are open for the first `open_for` ticks, and shut for the rest.
+pub proof fn shutters_keep_their_hours(routine: Routine, phase: Phase, periods: Int, ticks: Int) {
+  require 0 <= ticks < routine.period
+  require phase == routine.opens_at + periods * routine.period + ticks
+  claim routine.is_open(phase) == (ticks < routine.open_for)
+}
+
 // Shutters rattle for a second before they open.
 pub fn Routine.is_stirring(self, phase: Phase) -> Bool {
   not @is_open(phase) and @period - @since_opening(phase) <= second

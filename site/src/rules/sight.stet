@@ -16,6 +16,25 @@ pub fn Cone.holds(self, spot: Point) -> Bool {
   0 < depth <= reach and (@left - @eye.x) * depth <= across <= (@right - @eye.x) * depth
 }
 
+// A cone holds exactly the points of its triangle, apart from the eye itself. A point is in a
+// triangle if it's on the inner side of all three edges.
+pub proof fn a_cone_is_its_triangle(cone: Cone, spot: Point) {
+  require cone.left < cone.right and cone.far_y != cone.eye.y
+
+  spec left = Point { x: cone.left, y: cone.far_y }
+  spec right = Point { x: cone.right, y: cone.far_y }
+  spec a = turn(cone.eye, left, spot)
+  spec b = turn(left, right, spot)
+  spec c = turn(right, cone.eye, spot)
+  spec is_inside = (a >= 0 and b >= 0 and c >= 0) or (a <= 0 and b <= 0 and c <= 0)
+  claim cone.holds(spot) == (is_inside and spot != cone.eye)
+}
+
+// The sign says which way a path through the three points bends.
+spec fn turn(a: Point, b: Point, c: Point) -> Int {
+  (b.x - a.x) * (c.y - a.y) - (b.y - a.y) * (c.x - a.x)
+}
+
 // Whether the cloth touches the straight line from the eye to the spot.
 pub fn Cloth.hides(self, eye: Point, spot: Point) -> Bool {
   if max(eye.x, spot.x) < @left or min(eye.x, spot.x) > @right { return false }
