@@ -15,7 +15,7 @@ fn encloses(points: [(F64, F64)], x: F64, y: F64) -> Bool {
 }
 
 test "the light falls just where the rules say that a neighbor can see" {
-  courtyard = Evening(each(1..=9)).checked.courtyard
+  courtyard = Evening(each(1..=20)).checked.courtyard
   for neighbor in courtyard.neighbors {
     phase = neighbor.routine.opens_at + 40
     lit = outline(neighbor.gaze_at(phase), courtyard.sheets.map(sheet => sheet.cloth_at(phase)))

@@ -1,7 +1,8 @@
+import ./courtyard { Courtyard }
 import ./hearts
 import ./line { Strand }
 import ./note
-import ./routine { round }
+import ./routine { Phase, round }
 import ./safety { Plan }
 
 test "no chapter can be crossed unseen just by holding on" {
@@ -44,4 +45,34 @@ test "an invented evening depends only on its number" {
   expect Evening(10).checked.courtyard.neighbors != Evening(12).checked.courtyard.neighbors
   expect Evening(10).title == "The Bicycle"
   expect Evening(10).checked.courtyard.upper_note.text() == "Lend me your shameless bicycle."
+}
+
+// The picture draws only those who are at a window, and tells them apart by who they are.
+fn expect_everyone_at_home(courtyard: Courtyard) {
+  eyes = courtyard.neighbors.map(it => it.gaze.eye)
+  expect eyes.all(eye => eye.x is 300 | 450 | 600 | 750 | 900 and eye.y is 150 | 590)
+  expect Set.of(eyes).size == eyes.size
+  expect Set.of(courtyard.neighbors.map(it => it.who)).size == eyes.size
+}
+
+// This follows the plan as "Show me" does, from some time before it sets out.
+fn expect_a_perfect_demonstration(checked: Checked, lead: Phase) {
+  var crossing = checked.crossing(lead)
+  for _ in 0..lead + checked.plan.hauls.size { crossing.tick(checked.plan.says_haul(crossing)) }
+  expect hearts.earned(crossing, checked.bell()).count() == 3
+}
+
+test "each chapter can be drawn, and demonstrated after any wait" {
+  checked = Evening(each(1..=9)).checked
+  expect_everyone_at_home(checked.courtyard)
+  for lead in [0, 1, 60, round - 1] { expect_a_perfect_demonstration(checked, lead) }
+}
+
+test "an evening far in the future opens, and is fair" (later: u32, lead: Phase) {
+  set_time_limit(3m)
+  checked = Evening(10 + Int(later)).checked
+  expect checked.courtyard.neighbors.size is 3 | 4
+  expect checked.plan.stops() >= 2 and checked.bell() <= 20 * routine.second
+  expect_everyone_at_home(checked.courtyard)
+  expect_a_perfect_demonstration(checked, lead)
 }
