@@ -98,3 +98,79 @@ test "every window, beam, sheet and word is drawn as the rules have it" {
     for strand in Strand.all { expect_note(tab, attempt, strand) }
   }
 }
+
+test "each word that's read is traced from its reader's eye, and repeated at their window" {
+  tab = player.open_evening(9)
+  var attempt = begin(9)
+  var most_at_once = 0
+  for _ in 0..12 {
+    play(tab, edit attempt, true, 500ms)
+    latest = attempt.courtyard.neighbors.filter_map(neighbor => {
+      attempt.glimpses.last_where(
+        it => it.reader == neighbor and attempt.elapsed - it.elapsed < second
+      )
+    })
+
+    most_at_once = max(most_at_once, latest.size)
+    expect tab.texts(css(".whisper")) == latest.map(it => it.word.text)
+    for i, glimpse in latest {
+      (eye, spot) = (glimpse.reader.gaze.eye, glimpse.word.spot(glimpse.strand, glimpse.hauled))
+      expect tab.attribute(css(nth(i, ".thread")), "d") == "M{eye.x} {eye.y}L{spot.x} {spot.y}"
+    }
+  }
+
+  expect most_at_once >= 2
+}
+
+// Where the browser has laid out each match, in the rules' units.
+fn boxes(tab: BrowserTab, selector: Str) -> List<BoundingBox> {
+  frame = tab.bounding_box(css(".stage"))
+  scale = 1320.0 / frame.width
+  tab.bounding_boxes(css(selector)).map(box => BoundingBox {
+    x: (box.x - frame.x) * scale - 60.0,
+    y: (box.y - frame.y) * scale - 20.0,
+    width: box.width * scale,
+    height: box.height * scale,
+  })
+}
+
+// Italics lean and hems wave, by less than half a letter.
+fn is_near(drawn: F64, exact: Int) -> Bool { (drawn - F64(exact)).abs() < 3.5 }
+
+fn is_centered(box: BoundingBox, spot: Point) -> Bool {
+  is_near(box.x + box.width / 2.0, spot.x) and is_near(box.y + box.height / 2.0, spot.y)
+}
+
+// A style, or a transform further out, could move things whose own attributes are right.
+test "a real browser lays the fullest courtyard out as the rules have it" {
+  set_time_limit(2m)
+  tab = player.open_evening(9)
+  var attempt = begin(9)
+  courtyard = attempt.courtyard
+
+  // The windows come first, while no shutter can be halfway through its swing.
+  expect boxes(tab, ".beam").size == 6
+  expect 0 < courtyard.neighbors.count(it => it.routine.is_open(attempt.phase)) < 6
+  for neighbor in courtyard.neighbors {
+    (home, eye) = (".home.{neighbor.who.name}", neighbor.gaze.eye)
+    expect is_centered(boxes(tab, "{home} > :first-child")[0], eye)
+    face = BoundingBox { x: F64(eye.x - 17), y: F64(eye.y - 16), width: 34.0, height: 38.0 }
+    closed = boxes(tab, "{home} .shutter").count(shutter => shutter.overlaps(face))
+    expect closed == if neighbor.routine.is_open(attempt.phase) { 0 } else { 2 }
+  }
+
+  play(tab, edit attempt, true, 500ms)
+  for strand in Strand.all {
+    written = boxes(tab, ".writing.{strand.name} text")
+    for i, word in courtyard.note(strand).words {
+      expect is_centered(written[i], word.spot(strand, attempt.hauled))
+    }
+  }
+
+  hung = boxes(tab, ".linen > :first-child")
+  for i, sheet in courtyard.sheets {
+    (box, cloth) = (hung[i], sheet.cloth_at(attempt.phase))
+    expect is_near(box.x, cloth.left) and is_near(box.x + box.width, cloth.right)
+    expect is_near(box.y, cloth.top) and is_near(box.y + box.height, cloth.bottom)
+  }
+}
