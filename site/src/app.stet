@@ -5,6 +5,22 @@ import ./panels/letters { Letters }
 import ./panels/masthead { Masthead }
 import ./panels/verdict { Verdict }
 import ./picture/stage { Stage }
+import ./rules/album { Album }
+import ./rules/crossing { Crossing }
+import ./rules/gossip
+import ./rules/hearts
+import ./rules/safety { Checked }
+
+// No try begins in a courtyard that hasn't been checked.
+claim never uses Crossing.new except [Checked.crossing, safety.check]
+
+// Whatever goes into the album is what the rules made of a try.
+claim before Album.record(_, _, won, scraps) {
+  any hearts.earned(attempt, _) returned earned {
+    won == earned
+      and any gossip.rumor(source) returned rumor { source == attempt and scraps == rumor }
+  }
+}
 
 fn press(event: KeyEvent) {
   // A key that's still down from the last haul mustn't press a button or begin the next one.

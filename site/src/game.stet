@@ -77,7 +77,8 @@ task finish {
 }
 
 fn remember() {
-  (number, won, scraps) = (@tonight.number, @hearts_won, gossip.rumor(@attempt))
+  (number, ended) = (@tonight.number, @attempt)
+  (won, scraps) = (hearts.earned(ended, @tonight.checked.bell()), gossip.rumor(ended))
   @saved.change(it => it.record(number, won, scraps))
 }
 

@@ -108,3 +108,13 @@ test "a good moment to set out comes three seconds into a try" {
   sneak_across(tab, rest: 1s)
   expect tab.is_visible("Nobody saw a thing")
 }
+
+test "a slow replay is saved under its own evening, without the bell's heart" {
+  tab = open_evening(2)
+  tab.click("Earlier evening")
+  sneak_across(tab, rest: 7.5s)
+  tab.reload()
+  expect tab.is_visible("Evening 2: The Ransom") and tab.count(css(".picker .won")) == 0
+  tab.click("Earlier evening")
+  expect tab.count(css(".picker .won")) == 2
+}

@@ -46,3 +46,26 @@ test "the letters run on past the courtship, and any evening can be replayed" {
   tab.click("Replay evening 3")
   expect tab.is_visible("Evening 3: The Figs") and tab.count(css("dialog")) == 0
 }
+
+test "a second try's gossip replaces the first's, and a later scandal loses no letter" {
+  tab = open_game()
+  player.leak_one_word(tab)
+  tab.click("Try again")
+  haul(tab, 8.5s)
+  scandal = tab.texts(css(".patch"))
+  expect scandal.size > 1 and tab.is_visible("The whole courtyard is talking")
+
+  tab.reload()
+  tab.click("Letters")
+  expect tab.texts(css(".patch")) == scandal
+  expect tab.texts(css(".letter i")) == ["I have stolen your sock. Want it back?"]
+}
+
+test "a try that's given up just short of the balconies saves nothing" {
+  tab = open_game()
+  haul(tab, 6.9s)
+  expect tab.count(css("mark")) > 0
+  tab.press("r")
+  wait(2s)
+  expect tab.stored(:local, "album") is none
+}

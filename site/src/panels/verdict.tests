@@ -1,5 +1,8 @@
 import test_tabs { css, wait }
 import ../player { haul, open_game, pegs, sneak_across }
+import ../rules/cast { Resident }
+import ../rules/evening { Evening }
+import ../rules/routine { second }
 
 with test_tabs
 
@@ -61,4 +64,23 @@ test "the tellers share out the gossip between them" {
   )
   expect quotes.size > 1
   expect told.sorted() == tab.texts(css(".patch")).sorted()
+}
+
+test "the verdict has every glimpsed word in order, and quotes each from its own reader" {
+  tab = player.open_evening(9)
+  haul(tab, 8.5s)
+  var attempt = Evening(9).checked.crossing(3 * second)
+  while not attempt.has_arrived() { attempt.tick(true) }
+
+  scraps = gossip.rumor(attempt)
+  expect tab.texts(css(".patch")) == scraps.map(it => it.spoken())
+  for who in Resident.all {
+    share = scraps.filter(it => it.teller == who).map(it => it.spoken())
+    lines = tab.texts(css(".tellers li", showing: who.title))
+    if share.is_empty() {
+      expect lines.is_empty()
+    } else {
+      expect lines == ["{who.title} {who.habit}: {share.join("… ")}!"]
+    }
+  }
 }
