@@ -142,15 +142,16 @@ fn is_centered(box: BoundingBox, spot: Point) -> Bool {
 }
 
 // A style, or a transform further out, could move things whose own attributes are right.
-test "a real browser lays the fullest courtyard out as the rules have it" {
+test "a real browser lays the fullest courtyards out as the rules have them" {
   set_time_limit(2m)
-  tab = player.open_evening(9)
-  var attempt = begin(9)
+  number = each(8, 9)
+  tab = player.open_evening(number)
+  var attempt = begin(number)
   courtyard = attempt.courtyard
 
   // The windows come first, while no shutter can be halfway through its swing.
-  expect boxes(tab, ".beam").size == 6
-  expect 0 < courtyard.neighbors.count(it => it.routine.is_open(attempt.phase)) < 6
+  expect boxes(tab, ".beam").size == courtyard.neighbors.size
+  expect 0 < tab.count(css(".home.open")) < courtyard.neighbors.size
   for neighbor in courtyard.neighbors {
     (home, eye) = (".home.{neighbor.who.name}", neighbor.gaze.eye)
     expect is_centered(boxes(tab, "{home} > :first-child")[0], eye)

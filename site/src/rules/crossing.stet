@@ -77,7 +77,7 @@ spec fn is_reading(who: Resident, crossing: Crossing) -> Bool {
 // The neighbor can see this word, and nobody has read it yet.
 spec fn is_new_to(neighbor: Neighbor, strand: Strand, word: Word, crossing: Crossing) -> Bool {
   crossing.courtyard.can_see(neighbor, word.spot(strand, crossing.hauled), crossing.phase)
-    and not crossing.was_read(strand, word)
+    and every glimpse in crossing.glimpses { glimpse.strand != strand or glimpse.word != word }
 }
 
 spec fn sees_nothing_new(neighbor: Neighbor, strand: Strand, crossing: Crossing) -> Bool {

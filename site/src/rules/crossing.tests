@@ -59,3 +59,9 @@ test "in a full house, each neighbor reads a word of their own at the same tick"
   expect crossing.glimpses.map(it => it.reader.who) == Resident.all
   expect words_read(crossing) == ["good", "soup", "a", "b", "c", "d"]
 }
+
+test "a word that's in the same place on both notes is read on each" {
+  var crossing = Crossing(Courtyard { ..yard([bruna], []), lower_note: Note("dove song") })
+  run(edit crossing, true, 420)
+  expect words_read(crossing).sorted() == ["dove", "dove", "song", "song"]
+}
