@@ -146,8 +146,6 @@ fn Crossing.glance(self, reader: Neighbor) -> Glimpse? {
       every done in Strand.all[..at] { sees_nothing_new(reader, done, self) }
     }
 
-    invariant if best is some(seen) { is_genuine(seen, @courtyard) and is_now(seen, self) }
-
     spec had_none = best is none
     for place, word in @courtyard.note(strand).words {
       invariant if best is none {

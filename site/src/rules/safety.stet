@@ -49,6 +49,8 @@ pub fn rehearse(courtyard: Courtyard, plan: Plan) -> Crossing {
 
   var crossing = Crossing(courtyard, phase: plan.start)
   for tick, is_hauling in plan.hauls {
+    // The crossing keeps in step with the plan, so each tick looks at just the place and time that
+    // keeps_out_of_view asks about.
     invariant identical(crossing.courtyard, courtyard) and crossing.elapsed <= tick
     invariant crossing.hauled == hauled_after(plan, tick)
     invariant crossing.has_arrived() or crossing.phase == phase_after(plan, tick)
