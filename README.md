@@ -30,33 +30,61 @@ number. The game is played by eye and in real time, and has no mode for playing 
 
 ## The rules that it keeps
 
-The proofs are about the code in site/src/rules, and say nothing of a call that panics.
+The proofs are about the code in site/src/rules, apart from two claims about the whole page in
+app.stet. They say nothing of a call that panics, or of what's drawn.
 
-**The two strands always move equal distances in opposite directions.** This is proved of the two
-notes' pegs, as is that a tick moves the line only while it's hauled, and at a steady pace. That the
-page draws the notes there, and hauls only while you hold, is tested.
+**The two strands always move equal distances in opposite directions.**
+- Proved: that's so of both pegs and of every word, and a tick moves the line only while it's hauled,
+  at a steady pace.
+- Only tested: that the page hauls only while you hold.
 
-**A note is read only through an open shutter with a clear view.** It's proved that each word that's
-recorded as read is in its note, and that at that tick, with the line where it then was, its reader's
-shutters were open, it was within their gaze and no sheet hid it. It's also proved that a sheet which
-touches the line of sight does hide a word. The rest is only tested: when a routine is open, what a
-gaze covers, where words and moving sheets are, that something is read whenever something is in
-view, and that the light is drawn where the rules say a neighbor can see.
+**A note is read only through an open shutter with a clear view.**
+- Proved: each word that's recorded as read is in its note, and at that tick, with the line where it
+  then was, its reader's shutters were open, it was within their gaze and no sheet hid it. Shutters
+  are open for just their share of each period, a gaze covers exactly its triangle, and a sheet that
+  touches the line of sight hides the word.
+- Proved the other way too: no neighbor passes up an unread word that's in view, unless they're busy
+  with another. So a try has nothing read for exactly as long as no tick leaves a word in view. No
+  word is read twice, and nobody reads faster than the pace. One note can still slip through the
+  light unseen while its watcher is busy with the other.
+- Only tested: where words are on their paper, where a sweeping gaze or a moving sheet is, that a
+  sheet hides nothing that it doesn't cover, and that the widest word goes first.
 
-**Gossip uses only words actually seen.** It's proved that each word of gossip was read by the
-neighbor who tells it, and that if a note is unseen, all the gossip comes from the other one.
-Dropping a word's punctuation, and saving and showing the gossip, are tested.
+**Gossip uses only words actually seen.**
+- Proved: the gossip has each glimpsed word once, in order, told by the neighbor who read it. A
+  teller's share is all of their words and no others, and a spoken word loses only its closing
+  punctuation mark. If a note is unseen, all the gossip comes from the other one. The album keeps
+  the gossip of an evening's latest try that caused any.
+- Only tested: showing it, and keeping it in the browser.
 
-**Every courtyard is checked for a safe crossing.** A search proposes a crossing, which is then
-rehearsed with the game's own rules. That's checked each time an evening is opened.
-It's proved that no evening can hold a courtyard that hasn't passed: the notes
-arrived with nothing read, and the test for being in view never fires while they wait at the
-balconies. That the search finds a courtyard at all, and that its crossing beats the bell, is tested
-for evenings 1 to 59. It's also tested that none of the first nine can be crossed unseen by just
-holding on, from starts a twentieth of a second apart.
+**Every courtyard is checked for a safe crossing.** A search proposes a crossing, which is rehearsed
+with the game's own rules. That's checked at run time, each time an evening is opened.
+- Proved: the page begins no try in a courtyard that hasn't passed. In one that has, nobody can see
+  any word while the notes wait at the balconies, or at any tick of the crossing, which goes all the
+  way and wins all three hearts.
+- Proved: opening an evening comes to an end, and sketches at most 1,000 courtyards. If none will
+  do, the evening's notes get the second evening's courtyard, which is checked like any other.
+- Only tested: that it ends with a courtyard, and not a panic. The tests open evenings 1 to 59 and
+  random ones far beyond, and try that spare courtyard with every pair of invented notes. They also
+  show that **Show me** follows the checked crossing, and that none of the first nine evenings can
+  be crossed unseen by just holding on, from starts a twentieth of a second apart.
 
-It's proved too that a note wins its heart exactly if it arrives unseen, and that recording a try
-never takes a heart away. The list of letters is tested. The tests run the sound, but don't listen.
+**Only notes that arrive unseen win hearts and become letters.**
+- Proved: a note wins its heart exactly if it arrives unseen, and the third heart is won exactly if
+  both do so by the bell, on a clock that counts every tick from the first haul. When the page
+  records a try, it records the hearts and gossip that the rules gave that try. That adds just
+  those hearts and takes none away, and the latest evening that's open is the first without one.
+- Proved: the correspondence lists each evening that's been reached and played, once and in order.
+  It has a letter exactly if that note has won its heart, and the letter is that evening's note.
+- Only tested: that the page records a try when it arrives, under its own evening and bell, and
+  never a demonstration; joining a note's words into a letter; and the count on the Letters button.
+- Not checked: that the album changes only by recording a try. A save that's edited by hand can have
+  any hearts.
+
+**The picture shows what the rules use.** This is only tested. At three moments on each of evenings 1
+to 11, every window, dial, beam, sheet and word is read back from the page and compared with the
+rules. Chromium measures the shutters, sheets and words of evenings 8 and 9. No test looks at colors
+or at how bright a beam is. The tests run the sound, but don't listen.
 
 ## The code
 
