@@ -62,12 +62,12 @@ with the game's own rules. That's checked at run time, each time an evening is o
 - Proved: the page begins no try in a courtyard that hasn't passed. In one that has, nobody can see
   any word while the notes wait at the balconies, or at any tick of the crossing, which goes all the
   way and wins all three hearts.
-- Proved: opening an evening comes to an end, and sketches at most 1,000 courtyards. If none will
-  do, the evening's notes get the second evening's courtyard, which is checked like any other.
-- Only tested: that it ends with a courtyard, and not a panic. The tests open evenings 1 to 59 and
-  random ones far beyond, and try that spare courtyard with every pair of invented notes. They also
-  show that **Show me** follows the checked crossing, and that none of the first nine evenings can
-  be crossed unseen by just holding on, from starts a twentieth of a second apart.
+- Proved: opening an evening comes to an end, and sketches at most 1,000 courtyards.
+- Only tested: that it ends with a courtyard, and not a panic, for evenings 1 to 59 and random ones
+  far beyond. If no sketch will do, the notes get the second evening's courtyard, which is checked
+  like any other, and tested with every pair of invented notes.
+- Only tested too: that **Show me** follows the checked crossing, and that none of the first nine
+  evenings can be crossed unseen by just holding on, from starts a twentieth of a second apart.
 
 **Only notes that arrive unseen win hearts and become letters.**
 - Proved: a note wins its heart exactly if it arrives unseen, and the third heart is won exactly if

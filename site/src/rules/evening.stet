@@ -21,6 +21,7 @@ fn stage(chapter: Chapter, number: Int) -> Evening {
 
 pub fn Evening.new(number: Int) -> Evening {
   claim terminates
+  claim ever_after.sketch.calls.size <= 1000
 
   // The album files a try under this number, and the correspondence looks its notes up by it.
   claim result.number == number
