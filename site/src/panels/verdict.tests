@@ -84,3 +84,11 @@ test "the verdict has every glimpsed word in order, and quotes each from its own
     }
   }
 }
+
+test "barging both notes through the light wins nothing, though one keeps its watcher busy" {
+  tab = open_game()
+  wait(1150ms)
+  haul(tab, 8.5s)
+  expect tab.texts(css("li.won")) == []
+  expect tab.is_visible("The whole courtyard is talking") and tab.is_disabled("Later evening")
+}
