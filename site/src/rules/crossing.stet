@@ -91,6 +91,14 @@ spec fn can_read_no_more(neighbor: Neighbor, crossing: Crossing) -> Bool {
     or every strand: Strand { sees_nothing_new(neighbor, strand, crossing) }
 }
 
+spec fn is_in_view(strand: Strand, crossing: Crossing) -> Bool {
+  any neighbor in crossing.courtyard.neighbors {
+    any word in crossing.courtyard.note(strand).words {
+      crossing.courtyard.can_see(neighbor, word.spot(strand, crossing.hauled), crossing.phase)
+    }
+  }
+}
+
 pub fn Crossing.tick(edit self, is_hauling: Bool) {
   claim @hauled == min(old @hauled + (if is_hauling { line.pace } else { 0 }), line.travel)
   claim identical(@courtyard, old @courtyard)
@@ -110,6 +118,13 @@ pub fn Crossing.tick(edit self, is_hauling: Bool) {
   // No neighbor passes up a word that's in view, unless they're busy with another.
   claim if not old @has_arrived() {
     every neighbor in @courtyard.neighbors { can_read_no_more(neighbor, self) }
+  }
+
+  // Each note stays unseen for exactly as long as nobody can see any of it.
+  claim if not old @has_arrived() {
+    every strand: Strand {
+      @is_unseen(strand) == (old @is_unseen(strand) and not is_in_view(strand, self))
+    }
   }
 
   // So the record stays clean for exactly as long as nothing is in view.
