@@ -18,7 +18,7 @@ been tried only in Chromium.
 - Lamplight shows what a neighbor can see, and a dashed outline shows where it's going to fall. The
   shutters are open while their dial's hand is in the bright slice, and they rattle just before.
 - Stop behind laundry, or in its shadow. A word can be read when its middle is in the light. Each
-  neighbor reads about three words a second, widest first.
+  neighbor reads about three words a second, widest first, but catches a note's first word at once.
 - An evening has three hearts: one for each note that arrives unseen, and one for getting both there
   unseen by the supper bell. The clock starts at your first haul. Hearts add up over your tries, and
   one is enough to open the next evening.
@@ -43,10 +43,9 @@ app.stet. They say nothing of a call that panics, or of what's drawn.
   then was, its reader's shutters were open, it was within their gaze and no sheet hid it. Shutters
   are open for just their share of each period, a gaze covers exactly its triangle, and a sheet that
   touches the line of sight hides the word.
-- Proved the other way too: no neighbor passes up an unread word that's in view, unless they're busy
-  with another. So a try has nothing read for exactly as long as no tick leaves a word in view. No
-  word is read twice, and nobody reads faster than the pace. One note can still slip through the
-  light unseen while its watcher is busy with the other.
+- Proved the other way too: each note stays unseen for exactly as long as no tick leaves a word of
+  it in view. After that, no neighbor passes up an unread word that's in view, unless they're busy
+  with another. No word is read twice, and only a note's first word is read faster than the pace.
 - Only tested: where words are on their paper, where a sweeping gaze or a moving sheet is, that a
   sheet hides nothing that it doesn't cover, and that the widest word goes first.
 

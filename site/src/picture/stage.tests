@@ -105,10 +105,11 @@ test "each word that's read is traced from its reader's eye, and repeated at the
   var most_at_once = 0
   for _ in 0..12 {
     play(tab, edit attempt, true, 500ms)
-    latest = attempt.courtyard.neighbors.filter_map(neighbor => {
-      attempt.glimpses.last_where(
+    latest = attempt.courtyard.neighbors.flat_map(neighbor => {
+      fresh = attempt.glimpses.filter(
         it => it.reader == neighbor and attempt.elapsed - it.elapsed < second
       )
+      Strand.all.filter_map(strand => fresh.last_where(it => it.strand == strand))
     })
 
     most_at_once = max(most_at_once, latest.size)

@@ -25,10 +25,12 @@ spec fn is_genuine(glimpse: Glimpse, courtyard: Courtyard) -> Bool {
     and courtyard.can_see(glimpse.reader, spot, glimpse.phase)
 }
 
-// No word is read twice, and nobody begins a word before they've finished their last.
-spec fn can_follow(earlier: Glimpse, later: Glimpse) -> Bool {
-  (earlier.strand != later.strand or earlier.word != later.word)
-    and (earlier.reader.who != later.reader.who or later.elapsed - earlier.elapsed >= reading_ticks)
+spec fn is_another_word(earlier: Glimpse, later: Glimpse) -> Bool {
+  earlier.strand != later.strand or earlier.word != later.word
+}
+
+spec fn keeps_the_pace(earlier: Glimpse, later: Glimpse) -> Bool {
+  earlier.reader.who != later.reader.who or later.elapsed - earlier.elapsed >= reading_ticks
 }
 
 pub type Crossing {
@@ -41,7 +43,13 @@ pub type Crossing {
 }
   claim every glimpse in @glimpses { is_genuine(glimpse, @courtyard) }
   claim every later in 0..@glimpses.size {
-    every earlier in 0..later { can_follow(@glimpses[earlier], @glimpses[later]) }
+    every earlier in 0..later { is_another_word(@glimpses[earlier], @glimpses[later]) }
+  }
+  // Nobody begins a word before they've finished their last, unless it's the first seen of its
+  // note.
+  claim every later in 0..@glimpses.size {
+    (every earlier in 0..later { keeps_the_pace(@glimpses[earlier], @glimpses[later]) })
+      or every earlier in 0..later { @glimpses[earlier].strand != @glimpses[later].strand }
   }
 
 pub fn Crossing.new(take courtyard: Courtyard, phase: Phase = 0) -> Crossing {
@@ -58,9 +66,9 @@ pub fn Crossing.was_read(self, strand: Strand, word: Word) -> Bool {
   @glimpses.any(glimpse => glimpse.strand == strand and glimpse.word == word)
 }
 
-// The last thing that this resident read, if that was less than `ticks` ago.
-pub fn Crossing.recent_glimpse(self, who: Resident, ticks: Int) -> Glimpse? {
-  @glimpses.last_where(glimpse => glimpse.reader.who == who and @elapsed - glimpse.elapsed < ticks)
+// What this resident has read less than `ticks` ago.
+pub fn Crossing.recent_glimpses(self, who: Resident, ticks: Int) -> List<Glimpse> {
+  @glimpses.filter(glimpse => glimpse.reader.who == who and @elapsed - glimpse.elapsed < ticks)
 }
 
 spec fn is_now(glimpse: Glimpse, crossing: Crossing) -> Bool {
@@ -138,27 +146,47 @@ pub fn Crossing.tick(edit self, is_hauling: Bool) {
   @phase = routine.after(@phase, 1)
 
   for index in 0..@courtyard.neighbors.size {
-    if @glance(@courtyard.neighbors[index]) is some(glimpse) { @glimpses.push(glimpse) }
+    reader = @courtyard.neighbors[index]
+    if not @recent_glimpses(reader.who, reading_ticks).is_empty() { continue }
+    if @glance(reader, Strand.all) is some(glimpse) { @glimpses.push(glimpse) }
   }
+
+  // A note that's still unseen catches the eye even of someone who's busy with the other.
+  if @first_sight(:upper) is some(glimpse) { @glimpses.push(glimpse) }
+  if @first_sight(:lower) is some(glimpse) { @glimpses.push(glimpse) }
+}
+
+fn Crossing.first_sight(self, strand: Strand) -> Glimpse? {
+  claim (result is not none) == (@is_unseen(strand) and is_in_view(strand, self))
+  claim if result is some(glimpse) {
+    glimpse.strand == strand and is_genuine(glimpse, @courtyard) and is_now(glimpse, self)
+  }
+
+  if not @is_unseen(strand) { return none }
+  for reader in @courtyard.neighbors {
+    if @glance(reader, [strand]) is some(glimpse) { return glimpse }
+  }
+
+  none
 }
 
 // Of the words in view that nobody has read yet, the widest catches the eye.
-fn Crossing.glance(self, reader: Neighbor) -> Glimpse? {
+fn Crossing.glance(self, reader: Neighbor, strands: [Strand]) -> Glimpse? {
   proved require @courtyard.neighbors.has(reader)
   claim if result is some(glimpse) { is_genuine(glimpse, @courtyard) and is_now(glimpse, self) }
   claim if result is some(glimpse) { glimpse.reader == reader and glimpse.elapsed == @elapsed }
   claim if result is some(glimpse) {
-    every earlier in @glimpses { can_follow(earlier, glimpse) }
+    strands.has(glimpse.strand) and every earlier in @glimpses { is_another_word(earlier, glimpse) }
   }
 
-  claim if result is none { can_read_no_more(reader, self) }
-
-  if @recent_glimpse(reader.who, reading_ticks) is not none { return none }
+  claim if result is none {
+    every strand in strands { sees_nothing_new(reader, strand, self) }
+  }
 
   var best: Glimpse? = none
-  for at, strand in Strand.all {
+  for at, strand in strands {
     invariant if best is none {
-      every done in Strand.all[..at] { sees_nothing_new(reader, done, self) }
+      every done in strands[..at] { sees_nothing_new(reader, done, self) }
     }
 
     spec had_none = best is none

@@ -31,9 +31,9 @@ test "notes in the open are safe until the shutters open, and are then read wide
   run(edit crossing, false, 149)
   expect crossing.glimpses.is_empty()
   run(edit crossing, false, 18)
-  expect words_read(crossing) == ["scandalous"]
-  run(edit crossing, false, 1)
   expect words_read(crossing) == ["scandalous", "good"]
+  run(edit crossing, false, 1)
+  expect words_read(crossing) == ["scandalous", "good", "soup"]
   run(edit crossing, false, 200)
   expect words_read(crossing) == ["scandalous", "good", "soup", "my"]
 }

@@ -10,7 +10,8 @@ test "two neighbors who look at once each bring their own words" {
   run(edit crossing, false, 300)
   scraps = rumor(crossing)
   expect scraps.map(it => it.text) == ["dove", "song", "good", "soup"]
-  expect told_by(scraps, :nino).map(it => it.text) == ["song", "soup"]
+  expect told_by(scraps, :nino).map(it => it.text) == ["song"]
+  expect told_by(scraps, :bruna).map(it => it.text) == ["dove", "good", "soup"]
   expect told_by(scraps, :pia).is_empty()
 }
 
