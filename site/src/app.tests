@@ -73,3 +73,13 @@ test "the rope's stripes travel clockwise with the notes" {
   haul(tab, 1s)
   expect tab.attribute(css("[stroke-dashoffset]"), "stroke-dashoffset") == "-120"
 }
+
+test "on a phone that's turned sideways, trying again brings the upstairs windows back" {
+  set_time_limit(2m)
+  tab = player.open_evening(9)
+  tab.resize(667, 375)
+  tab.set_frame_rate(10)
+  haul(tab, 8.5s)
+  tab.click("Try again")
+  expect tab.bounding_box(css(".bruna .dial")).y >= 0.0
+}
