@@ -1,4 +1,4 @@
-import test_tabs { css, wait }
+import test_tabs { BrowserTab, css, wait }
 import ./player { haul, open_game, pegs }
 
 with test_tabs
@@ -82,4 +82,36 @@ test "on a phone that's turned sideways, trying again brings the upstairs window
   haul(tab, 8.5s)
   tab.click("Try again")
   expect tab.bounding_box(css(".bruna .dial")).y >= 0.0
+}
+
+fn expect_whole_picture(tab: BrowserTab, height: Int) {
+  picture = tab.bounding_box(css(".stage"))
+  expect picture.y.round() >= 0.0 and (picture.y + picture.height).round() <= F64(height)
+}
+
+test "however a try begins, the whole courtyard is on the screen" {
+  set_time_limit(3m)
+  (width, height) = each((320, 568), (568, 320), (667, 375), (844, 390), (1366, 650))
+  tab = player.open_evening(9)
+  tab.resize(width, height)
+  tab.reload()
+  tab.set_frame_rate(10)
+  expect_whole_picture(tab, height)
+
+  for button in ["Start over", "Show me how", "Take my turn", "Earlier evening"] {
+    tab.click(button)
+    expect_whole_picture(tab, height)
+  }
+
+  for button in ["Try again", "Next evening"] {
+    haul(tab, 8.5s)
+    tab.click(button)
+    expect_whole_picture(tab, height)
+  }
+
+  tab.click("Letters")
+  tab.click("Replay evening 1")
+  expect_whole_picture(tab, height)
+  tab.press_in("Hold to haul", "r")
+  expect_whole_picture(tab, height)
 }
