@@ -25,3 +25,8 @@ main {
   main { --picture-width: calc((100dvh - 4.6rem) * 1320 / 740); gap: 0.2rem; padding-top: 0.2rem }
   .hint { font-size: 0.9rem }
 }
+
+/* A small one has a masthead of two rows, and no room for the picture at full width. */
+@media (max-height: 32rem) and (max-width: 44rem) {
+  .picture { width: min(100%, (100dvh - 7.6rem) * 1320 / 740); margin-inline: auto }
+}

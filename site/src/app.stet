@@ -41,7 +41,7 @@ fn release(event: KeyEvent) {
 }
 
 view Page() {
-  <main on.keydown={press(event)} on.keyup={release(event)}>
+  <main id="top" on.keydown={press(event)} on.keyup={release(event)}>
     <Masthead/>
     <p class="hint" role="status">
       if game.is_demonstration {

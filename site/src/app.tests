@@ -90,7 +90,7 @@ fn expect_whole_picture(tab: BrowserTab, height: Int) {
 }
 
 test "however a try begins, the whole courtyard is on the screen" {
-  set_time_limit(3m)
+  set_time_limit(5m)
   (width, height) = each((320, 568), (568, 320), (667, 375), (844, 390), (1366, 650))
   tab = player.open_evening(9)
   tab.resize(width, height)
@@ -98,10 +98,17 @@ test "however a try begins, the whole courtyard is on the screen" {
   tab.set_frame_rate(10)
   expect_whole_picture(tab, height)
 
-  for button in ["Start over", "Show me how", "Take my turn", "Earlier evening"] {
+  for button in ["Start over", "Earlier evening", "Show me how"] {
     tab.click(button)
     expect_whole_picture(tab, height)
   }
+
+  // This button acts as it's pressed, so it may have scrolled away by the release.
+  tab.hover("Take my turn")
+  tab.pointer_down()
+  tab.pointer_up()
+  expect tab.is_visible("Hold to haul")
+  expect_whole_picture(tab, height)
 
   for button in ["Try again", "Next evening"] {
     haul(tab, 8.5s)

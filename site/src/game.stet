@@ -56,6 +56,9 @@ fn begin(lead: Int, follows_plan: Bool) {
   @is_demonstration = follows_plan
   @shows_verdict = false
   hands.release_all()
+
+  // In a short window, the last verdict may have scrolled some of the neighbors off the screen.
+  Window.scroll_to("top")
 }
 
 // The courtyard stands still while the letters are open.
