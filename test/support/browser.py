@@ -1,0 +1,104 @@
+"""Plays the built site in Chromium, for what a page test can't ask about: styles and sound."""
+import contextlib
+import functools
+import http.server
+import json
+import os
+import shutil
+import subprocess
+import tempfile
+import threading
+
+# Frames and CSS transitions move only at `next_frame`, so a slow machine gets the same answers.
+MANUAL_FRAMES = """
+  const waiting = new Map();
+  let last_id = 0, now = 0;
+  window.requestAnimationFrame = callback => (waiting.set(++last_id, callback), last_id);
+  window.cancelAnimationFrame = id => waiting.delete(id);
+  window.next_frame = async (ms = 50) => {
+    now += ms;
+    const callbacks = [...waiting.values()];
+    waiting.clear();
+    for (const callback of callbacks) callback(now);
+    await new Promise(resolve => setTimeout(resolve));
+    for (const animation of document.getAnimations()) animation.currentTime += ms;
+  };
+"""
+
+# A courtyard repeats itself after this many of those frames.
+ROUND = 240
+
+
+class QuietHandler(http.server.SimpleHTTPRequestHandler):
+    def log_message(self, *_):
+        pass
+
+
+class Tab:
+    def __init__(self, chromium, address):
+        self.chromium, self.address = chromium, address
+        self.last_id, self.unread, self.session = 0, b"", {}
+        target = self.call("Target.createTarget", url="about:blank")
+        self.session = self.call("Target.attachToTarget", flatten=True, **target)
+        self.call("Page.enable")
+        self.call("Page.addScriptToEvaluateOnNewDocument", source="{" + MANUAL_FRAMES + "}")
+
+    def receive(self, is_wanted):
+        while True:
+            while b"\0" not in self.unread:
+                more = self.chromium.stdout.read1()
+                assert more, "Chromium has ended"
+                self.unread += more
+            text, self.unread = self.unread.split(b"\0", 1)
+            if is_wanted(message := json.loads(text)):
+                return message
+
+    def call(self, method, **params):
+        self.last_id += 1
+        request = {"id": self.last_id, "method": method, "params": params, **self.session}
+        self.chromium.stdin.write(json.dumps(request).encode() + b"\0")
+        self.chromium.stdin.flush()
+        return self.receive(lambda message: message.get("id") == self.last_id)["result"]
+
+    def run(self, body):
+        """Runs the body of an async function in the page, and gives what it returns."""
+        code = "(async () => {" + body + "})()"
+        reply = self.call("Runtime.evaluate", expression=code, awaitPromise=True, returnByValue=True)
+        assert "exceptionDetails" not in reply, reply
+        return reply["result"].get("value")
+
+    def load(self):
+        self.call("Page.navigate", url=self.address)
+        self.receive(lambda message: message.get("method") == "Page.loadEventFired")
+        self.call("Animation.setPlaybackRate", playbackRate=0)
+        self.run("do { await next_frame(0) } while (!document.querySelector('.stage'))")
+
+    def open_evening(self, number):
+        album = {"evenings": [[earlier, {"hearts": {"upper": True}}] for earlier in range(1, number)]}
+        self.load()
+        self.run(f"localStorage.setItem('album', JSON.stringify({json.dumps(album)}))")
+        self.load()
+        title = self.run("return document.querySelector('h2').textContent")
+        assert title.startswith(f"Evening {number}:"), title
+
+
+@contextlib.contextmanager
+def open_tab():
+    program = os.environ.get("CHROME_PATH") or shutil.which("chromium")
+    assert program, "put chromium on PATH, or set CHROME_PATH"
+    handler = functools.partial(QuietHandler, directory=os.environ["SITE"])
+    server = http.server.ThreadingHTTPServer(("127.0.0.1", 0), handler)
+    threading.Thread(target=server.serve_forever, daemon=True).start()
+
+    with tempfile.TemporaryDirectory(ignore_cleanup_errors=True) as profile:
+        flags = ["--headless", "--mute-audio", "--remote-debugging-pipe", f"--user-data-dir={profile}"]
+        if os.geteuid() == 0:
+            flags.append("--no-sandbox")  # Chromium has no sandbox for root.
+
+        # Chromium takes commands on file 3, answers on file 4, and ends when they're closed.
+        command = ["sh", "-c", 'exec "$@" 3<&0 4>&1 >/dev/null 2>&1', "sh", program, *flags]
+        with subprocess.Popen(command, stdin=subprocess.PIPE, stdout=subprocess.PIPE) as chromium:
+            watchdog = threading.Timer(300, chromium.kill)
+            watchdog.daemon = True
+            watchdog.start()
+            yield Tab(chromium, f"http://127.0.0.1:{server.server_port}/")
