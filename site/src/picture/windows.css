@@ -19,8 +19,11 @@ text { text-anchor: middle; dominant-baseline: central }
 }
 
 .beam.upward { fill: url(#downstairs); stroke: url(#downstairs) }
-.beam.stirring { fill-opacity: 0.3; stroke-opacity: 1; transition: fill-opacity 1s linear }
+.beam.stirring { fill-opacity: 0.3; stroke-opacity: 1; animation: kindle 1s linear }
 .beam.open { fill-opacity: 0.72; stroke-opacity: 1; stroke-dasharray: none }
+
+/* This starts faint even for shutters that stir again as soon as they've closed. */
+@keyframes kindle { from { fill-opacity: 0.13 } }
 
 /* On a small screen the names can't be read, so the dials take their room. */
 @media (max-width: 44rem), (max-height: 32rem) {
