@@ -1,0 +1,37 @@
+#!/usr/bin/env -S python3 -B
+"""Listens for the knocks that warn of shutters opening."""
+from support.browser import ROUND, open_tab
+
+
+def listen(tab, number):
+    """Tugs the rope, and then gives each frame of a round: who's stirring, and how many knocks."""
+    tab.open_evening(number)
+    return tab.run(f"""
+      let knocks = 0;
+      const start = OscillatorNode.prototype.start;
+      OscillatorNode.prototype.start = function (time) {{
+        if (Math.round(this.frequency.value) == 110) knocks++;
+        start.call(this, time);
+      }};
+
+      for (const type of ['keydown', 'keyup']) {{
+        const event = new KeyboardEvent(type, {{ key: ' ', bubbles: true }});
+        document.querySelector('main').dispatchEvent(event);
+        for (let frame = 0; frame < 3; frame++) await next_frame();
+      }}
+
+      const frames = [];
+      for (let frame = 0; frame <= {ROUND}; frame++) {{
+        const names = [...document.querySelectorAll('.home.stirring .name')];
+        frames.push([names.map(name => name.textContent), frame == 0 ? 0 : knocks]);
+        knocks = 0;
+        await next_frame();
+      }}
+      return frames;
+    """)
+
+
+with open_tab() as tab:
+    # Signora Bruna and the baker each look out twice in a round, after three knocks.
+    heard = sum(knocks for _, knocks in listen(tab, 2))
+    assert heard == 12, f"the second evening has {heard} knocks in a round"
