@@ -35,3 +35,10 @@ with open_tab() as tab:
     # Signora Bruna and the baker each look out twice in a round, after three knocks.
     heard = sum(knocks for _, knocks in listen(tab, 2))
     assert heard == 12, f"the second evening has {heard} knocks in a round"
+
+    # There are knocks whenever someone's shutters begin to stir, and at no other time.
+    for number in range(1, 12):
+        frames = listen(tab, number)
+        for (before, _), (stirring, knocks) in zip(frames, frames[1:]):
+            begun = set(stirring) - set(before)
+            assert knocks == (3 if begun else 0), f"evening {number}: {knocks} knocks for {begun}"
