@@ -49,9 +49,14 @@ task gasp_at_words {
   if @words_read > 0 { play(gasp, 0.06, 0.15) }
 }
 
+// Several shutters can stir at once. The last to begin has the longest to go before it opens.
+live last_to_stir = game.attempt.courtyard.neighbors
+  .filter(it => it.routine.is_stirring(game.attempt.phase))
+  .max_by(it => it.routine.period - it.routine.since_opening(game.attempt.phase))?.who
+
 task rattle_shutters {
-  run while game.attempt.hauled > 0
-    and game.attempt.courtyard.neighbors.any(it => it.routine.is_stirring(game.attempt.phase))
+  run while game.attempt.hauled > 0 and @last_to_stir is not none
+  restart on @last_to_stir
 
   play(knock, 0.1, 0.07)
 }
