@@ -72,7 +72,9 @@ pub fn Crossing.recent_glimpses(self, who: Resident, ticks: Int) -> List<Glimpse
 }
 
 spec fn is_now(glimpse: Glimpse, crossing: Crossing) -> Bool {
-  glimpse.hauled == crossing.hauled and glimpse.phase == crossing.phase
+  glimpse.hauled == crossing.hauled
+    and glimpse.phase == crossing.phase
+    and glimpse.elapsed == crossing.elapsed
 }
 
 // This resident is still on a word, which they may have begun at this very tick.
@@ -119,8 +121,8 @@ pub fn Crossing.tick(edit self, is_hauling: Bool) {
       and @elapsed == old @elapsed + (if @hauled > 0 { 1 } else { 0 })
   }
 
-  // Nothing is forgotten, and whatever's new was seen where the line is now, at this very tick.
-  claim every glimpse in old @glimpses { @glimpses.has(glimpse) }
+  // Nothing is forgotten or reordered, and whatever's new was seen right here, at this very tick.
+  claim every i, glimpse in old @glimpses { @glimpses.get(i) == glimpse }
   claim every glimpse in @glimpses { (old @glimpses).has(glimpse) or is_now(glimpse, self) }
 
   // No neighbor passes up a word that's in view, unless they're busy with another.
@@ -174,7 +176,7 @@ fn Crossing.first_sight(self, strand: Strand) -> Glimpse? {
 fn Crossing.glance(self, reader: Neighbor, strands: [Strand]) -> Glimpse? {
   proved require @courtyard.neighbors.has(reader)
   claim if result is some(glimpse) { is_genuine(glimpse, @courtyard) and is_now(glimpse, self) }
-  claim if result is some(glimpse) { glimpse.reader == reader and glimpse.elapsed == @elapsed }
+  claim if result is some(glimpse) { glimpse.reader == reader }
   claim if result is some(glimpse) {
     strands.has(glimpse.strand) and every earlier in @glimpses { is_another_word(earlier, glimpse) }
   }
