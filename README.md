@@ -77,8 +77,9 @@ with the game's own rules. That's checked at run time, each time an evening is o
   It has a letter exactly if that note has won its heart, and the letter is that evening's note.
 - Only tested: that the page records a try when it arrives, under its own evening and bell, and
   never a demonstration; joining a note's words into a letter; and the count on the Letters button.
-- Not checked: that the album changes only by recording a try. A save that's edited by hand can have
-  any hearts.
+- Checked by the compiler: other modules can change an album's evenings only by recording a try.
+- Not checked: that nothing replaces the whole album. A save that's edited by hand can have any
+  hearts and any gossip.
 
 **The picture shows what the rules use.** This is only tested. At three moments on each of evenings 1
 to 11, every window, dial, beam, sheet and word is read back from the page and compared with the

@@ -17,7 +17,7 @@ const longest_frame_ms = 100.0
 const player_lead = 3 * routine.second
 const demonstration_lead = routine.second
 
-live saved = storage.slot("album", Album {})
+live saved = storage.slot("album", Album())
 pub live memories = @saved.value
 
 pub var tonight = Evening(@memories.latest())

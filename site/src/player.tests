@@ -45,7 +45,7 @@ pub fn sneak_across(tab: BrowserTab, rest: Duration = 1.5s) {
 
 // Opens the game for someone who has won one heart on each evening before this one.
 pub fn open_evening(number: Int) -> BrowserTab {
-  var saved = Album {}
+  var saved = Album()
   for earlier in 1..number { saved.record(earlier, Hearts { upper: true }, []) }
   tab = open_muted()
   tab.store(:local, "album", json.encode(saved))

@@ -7,9 +7,11 @@ import ./hearts { Hearts }
 pub data Memory { hearts: Hearts = Hearts {}, gossip: List<Scrap> = [] }
 Memory is Json
 
-// The key is the evening's number.
-pub data Album { evenings: Map<Int, Memory> = Map() }
-Album is Json
+// The key is the evening's number. Other modules can write to it only through `record`.
+pub type Album { pub readonly evenings: Map<Int, Memory> = Map() }
+pub Album is Json
+
+pub fn Album.new() -> Album { Album {} }
 
 pub fn Album.memory(self, number: Int) -> Memory {
   claim if @evenings.get(number) is some(memory) {

@@ -23,3 +23,9 @@ test "an evening keeps its latest gossip, which a quiet try doesn't erase" {
 test "an album reads back as it was saved" (album: Album) {
   expect json.try_decode<Album>(json.encode(album)) == album
 }
+
+test "a save from an earlier build still reads" {
+  text = `{"evenings":[[1,{"hearts":{"upper":true,"lower":false,"bell":false},"gossip":[{"text":"on","teller":"bruna"}]}]]}`
+  expect json.decode<Album>(text).memory(1)
+    == Memory { hearts: Hearts { upper: true }, gossip: [Scrap { text: "on", teller: :bruna }] }
+}

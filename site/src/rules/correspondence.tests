@@ -1,7 +1,7 @@
 import ./hearts { Hearts }
 
 test "evenings are listed in order, without any that can't be reached" {
-  var album = Album {}
+  var album = Album()
   for number in [2, -4, 1, 99] { album.record(number, Hearts { lower: true }, []) }
   expect exchanges(album).map(it => it.title) == ["The Sock", "The Ransom"]
   expect album.letter_count() == 2
@@ -12,7 +12,7 @@ type FewEvenings = Int where -1 <= it <= 4
 test "the letters are those that some try kept secret, and are all counted" (
   tries: List<(FewEvenings, Hearts)>,
 ) {
-  var album = Album {}
+  var album = Album()
   for (number, won) in tries { album.record(number, won, []) }
 
   var expected = List<(Int, Strand)>()
