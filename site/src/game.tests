@@ -118,3 +118,15 @@ test "a slow replay is saved under its own evening, without the bell's heart" {
   tab.click("Earlier evening")
   expect tab.count(css(".picker .won")) == 2
 }
+
+test "the bell's heart is shown and saved right up to the bell, and no later" {
+  (pause, won) = each((1500ms, 3), (1517ms, 2))
+  tab = open_game()
+  wait(3s)
+  haul(tab, 3.5s)
+  wait(1.5s)
+  haul(tab, 3.4s)
+  wait(pause)
+  haul(tab, 1.2s)
+  expect tab.count(css(".prizes li.won")) == won and tab.count(css(".picker .won")) == won
+}
