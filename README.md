@@ -9,8 +9,24 @@ been tried only in Chromium.
 
     stet run --watch    # serves it, and prints its address
     stet prove
-    stet test
+    stet test --scripts # the scripts need python3 and Chromium
     stet release        # writes the site to site/dist
+
+## Questions for the owner
+
+SPEC.md leaves these open. Each says what the game does today.
+
+- **Should a note be able to distract a neighbor from the other one?** It can't: a note is unseen
+  only if nobody could ever see any word of it.
+- **Should it take both notes to open the next evening?** One does. So just holding on gets past the
+  fifth evening from 74% of the moments at which you can set out, and past the sixth from 32%.
+- **Should gossip outlast a try?** A try that's given up leaves none, and a later try's gossip
+  replaces an earlier one's. It could add up over the evening instead.
+- **Should invented evenings be screened harder?** Of the first 500, 9 can be crossed unseen by one
+  well-timed haul, and 12 have a beam that's under 5 units wide where it crosses a note. Refusing
+  those would change evenings that people may have played.
+- **Should a lost save be explained?** One that's damaged starts the story afresh without a word. If
+  it's cleared during a later evening, winning that evening doesn't open the next.
 
 ## How to play
 
@@ -83,8 +99,10 @@ with the game's own rules. That's checked at run time, each time an evening is o
 
 **The picture shows what the rules use.** This is only tested. At three moments on each of evenings 1
 to 11, every window, dial, beam, sheet and word is read back from the page and compared with the
-rules. Chromium measures the shutters, sheets and words of evenings 8 and 9. No test looks at colors
-or at how bright a beam is. The tests run the sound, but don't listen.
+rules. Chromium measures the shutters, sheets and words of evenings 8 and 9. It also checks that
+each try begins with the whole picture on the screen, in five sizes of window. Through a round of
+evenings 1 to 11, the scripts in test/ check that a beam is bright just while its shutters are open,
+and that shutters knock as they begin to stir. No test looks at colors, or listens to other sounds.
 
 ## The code
 

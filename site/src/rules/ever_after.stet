@@ -76,6 +76,7 @@ fn spare(number: Int) -> Courtyard {
 }
 
 // A neighbor should see a good stretch of the line, and in no beam too thin for a player to notice.
+// This is only a sample, taken along the notes' middle rows as the shutters open.
 fn has_a_fair_view(courtyard: Courtyard, neighbor: Neighbor) -> Bool {
   widths = Strand.all.flat_map(strand => beam_widths(courtyard, neighbor, strand))
   widths.sum() >= 70 and widths.all(width => width >= 20)
