@@ -12,37 +12,49 @@ been tried only in Chromium.
     stet test --scripts # the scripts need python3 and Chromium
     stet release        # writes the site to site/dist
 
-## Questions for the owner
-
-SPEC.md leaves these open. Each says what the game does today.
-
-- **Should a note be able to distract a neighbor from the other one?** It can't: a note is unseen
-  only if nobody could ever see any word of it.
-- **Should it take both notes to open the next evening?** One does. So just holding on gets past the
-  fifth evening from 74% of the moments at which you can set out, and past the sixth from 32%.
-- **Should gossip outlast a try?** A try that's given up leaves none, and a later try's gossip
-  replaces an earlier one's. It could add up over the evening instead.
-- **Should invented evenings be screened harder?** Of the first 500, 9 can be crossed unseen by one
-  well-timed haul, and 12 have a beam that's under 5 units wide where it crosses a note. Refusing
-  those would change evenings that people may have played.
-- **Should a lost save be explained?** One that's damaged starts the story afresh without a word. If
-  it's cleared during a later evening, winning that evening doesn't open the next.
-
 ## How to play
 
 - **Hold** Space, the button or anywhere on the picture to haul. **Let go** to stop. R starts over.
 - Lamplight shows what a neighbor can see, and a dashed outline shows where it's going to fall. The
   shutters are open while their dial's hand is in the bright slice, and they rattle just before.
 - Stop behind laundry, or in its shadow. A word can be read when its middle is in the light. Each
-  neighbor reads about three words a second, widest first, but catches a note's first word at once.
+  neighbor reads about three words a second, widest first. A note's first word is caught at once,
+  even by a busy neighbor, and leaves a small cross there in the reader's color.
 - An evening has three hearts: one for each note that arrives unseen, and one for getting both there
   unseen by the supper bell. The clock starts at your first haul. Hearts add up over your tries, and
   one is enough to open the next evening.
-- **Show me** plays a safe crossing, which wins nothing. **Letters** has the correspondence, and
-  pauses the game. Progress is saved in the browser.
+- Gossip goes in the order written, Mira's words and then Teo's, and so does each teller's share.
+  Gossip that's already saved keeps its order. It doesn't add up over tries: one that's given up
+  leaves none, and a later try's gossip replaces an earlier one's.
+- The verdict can be put aside, to look at the picture.
+- **Show me** plays a safe crossing, which wins nothing. **Letters** has the correspondence, with an
+  evening's afterword once both its letters are in, and pauses the game.
+- Progress is saved in the browser. A save that's lost or damaged starts afresh, unexplained.
 
 Nine evenings are laid out by hand, and tell the courtship. Each one after that is invented from its
-number. The game is played by eye and in real time, and has no mode for playing without the picture.
+number, and isn't screened for being too easy: a few yield to one well-timed haul, and a few have a
+very thin beam. The game is played by eye and in real time, and has no mode for playing without the
+picture.
+
+## Planting a rumor
+
+- An evening's **rumor** is two or three different words from its notes, and one or two other words
+  are **secret**. Words match by spelling, in either note, ignoring capitals and closing punctuation.
+  An invented evening's rumor is an adjective and a noun.
+- Once both notes have their hearts, the evening, its verdict and its entry in Letters offer **Plant
+  a rumor**. A rumor try has no bell, and every copy of a rumor word or a secret is marked. R and Try
+  again stay with the rumor. A button leaves it, and so does changing evening or reloading.
+- The rumor is planted exactly if, in one rumor try, the notes arrive with every rumor word read and
+  no secret read. Other words don't matter.
+- The verdict stitches the rumor in its own order, each patch in its first reader's color, and blank
+  if it's unread. It says who read any secret, and tells what came of the rumor only on success.
+- Planting wins the evening's **thimble** for good. Letters counts the thimbles, and keeps each
+  rumor's patches from its first planting, with its line. Ordinary tries and Show me plant nothing.
+- A rumor try never changes hearts, letters, ordinary gossip or which evenings are open.
+- A rumor is offered only with a checked crossing that plants it, which Show me plays. It still does
+  if any one press or release comes 0.1 s early or late, and just holding on plants it from at most
+  one start in ten. All nine story evenings have a rumor, and so do most invented ones. One that has
+  none says so.
 
 ## The rules that it keeps
 
