@@ -18,7 +18,7 @@ claim never uses Crossing.new except [Checked.crossing, safety.check]
 claim before Album.record(_, _, won, scraps) {
   any hearts.earned(attempt, _) returned earned {
     won == earned
-      and any gossip.rumor(source) returned rumor { source == attempt and scraps == rumor }
+      and any gossip.overheard(source) returned heard { source == attempt and scraps == heard }
   }
 }
 

@@ -81,7 +81,7 @@ task finish {
 
 fn remember() {
   (number, ended) = (@tonight.number, @attempt)
-  (won, scraps) = (hearts.earned(ended, @tonight.checked.bell()), gossip.rumor(ended))
+  (won, scraps) = (hearts.earned(ended, @tonight.checked.bell()), gossip.overheard(ended))
   @saved.change(it => it.record(number, won, scraps))
 }
 

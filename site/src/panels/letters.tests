@@ -69,3 +69,12 @@ test "a try that's given up just short of the balconies saves nothing" {
   wait(2s)
   expect tab.stored(:local, "album") is none
 }
+
+test "gossip that was saved in the order it was read keeps that order" {
+  tab = open_game()
+  scraps = `[{"text":"purpose.","teller":"bruna"},{"text":"stolen","teller":"bruna"}]`
+  tab.store(:local, "album", `{"evenings":[[1,{"gossip":` + scraps + `}]]}`)
+  tab.reload()
+  tab.click("Letters")
+  expect tab.texts(css(".patch")) == ["purpose", "stolen"]
+}

@@ -16,7 +16,7 @@ table headline(upper_is_kept: Bool, lower_is_kept: Bool) -> Str {
 
 pub view Verdict() {
   won = game.hearts_won
-  scraps = gossip.rumor(game.attempt)
+  scraps = gossip.overheard(game.attempt)
 
   <section class="verdict sheet-of-paper" aria-label="How the evening went">
     <h2>{headline(won.upper, won.lower)}</h2>

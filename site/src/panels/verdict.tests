@@ -72,7 +72,7 @@ test "the verdict has every glimpsed word in order, and quotes each from its own
   var attempt = Evening(9).checked.crossing(3 * second)
   while not attempt.has_arrived() { attempt.tick(true) }
 
-  scraps = gossip.rumor(attempt)
+  scraps = gossip.overheard(attempt)
   expect tab.texts(css(".patch")) == scraps.map(it => it.spoken())
   for who in Resident.all {
     share = scraps.filter(it => it.teller == who).map(it => it.spoken())
@@ -91,4 +91,11 @@ test "barging both notes through the light wins nothing, though one keeps its wa
   haul(tab, 8.5s)
   expect tab.texts(css("li.won")) == []
   expect tab.is_visible("The whole courtyard is talking") and tab.is_disabled("Later evening")
+}
+
+test "gossip goes in the order written, Mira's words and then Teo's" {
+  tab = open_game()
+  haul(tab, 8.5s)
+  expect tab.texts(css(".patch")).join(" ") == "stolen sock back confess sock on purpose"
+  expect tab.texts(css(".tellers q")) == ["stolen… sock… back… confess… sock… on… purpose!"]
 }

@@ -1,15 +1,37 @@
-// The evening's gossip. The neighbors muddle the order and the authors, but never make up a word.
+// The evening's gossip. The neighbors skip words and muddle the authors, but never make one up.
 import json { Json }
 import ./cast { Resident }
-import ./crossing { Crossing }
+import ./courtyard { Courtyard }
+import ./crossing { Crossing, Glimpse }
 
 pub data Scrap { text: Text, teller: Resident }
 Scrap is Json
 
-// The words of both notes, in the order that they were glimpsed.
-pub fn rumor(crossing: Crossing) -> List<Scrap> {
+// Where the word was written: in which note, Mira's first, and how far into it.
+fn place(glimpse: Glimpse, courtyard: Courtyard) -> (Int, Int) {
+  words = courtyard.note(glimpse.strand).words
+  (Int(glimpse.strand), words.find(glimpse.word) else panic("a glimpsed word isn't in its note"))
+}
+
+fn in_written_order(crossing: Crossing) -> List<Glimpse> {
+  claim is_permutation(result, crossing.glimpses)
+  claim every i in 1..result.size {
+    is_written_first(result[i - 1], result[i], crossing.courtyard)
+  }
+
+  crossing.glimpses.sorted_by(glimpse => place(glimpse, crossing.courtyard))
+}
+
+spec fn is_written_first(a: Glimpse, b: Glimpse, courtyard: Courtyard) -> Bool {
+  if a.strand != b.strand { return a.strand == :upper }
+  words = courtyard.note(a.strand).words
+  words.find(a.word) is some(first) and words.find(b.word) is some(second) and first <= second
+}
+
+// The glimpsed words in the order that they were written, Mira's and then Teo's.
+pub fn overheard(crossing: Crossing) -> List<Scrap> {
   claim result.size == crossing.glimpses.size
-  claim every i, glimpse in crossing.glimpses {
+  claim every i, glimpse in in_written_order(crossing) {
     result[i].text == glimpse.word.text and result[i].teller == glimpse.reader.who
   }
 
@@ -19,10 +41,10 @@ pub fn rumor(crossing: Crossing) -> List<Scrap> {
     }
   }
 
-  crossing.glimpses.map(glimpse => Scrap { text: glimpse.word.text, teller: glimpse.reader.who })
+  in_written_order(crossing).map(it => Scrap { text: it.word.text, teller: it.reader.who })
 }
 
-// One resident's share of the rumor.
+// One resident's share of the gossip.
 pub fn told_by(scraps: [Scrap], teller: Resident) -> List<Scrap> {
   claim every scrap in result { scraps.has(scrap) and scrap.teller == teller }
   claim every scrap in scraps {
@@ -48,13 +70,13 @@ pub fn Scrap.spoken(self) -> Text {
 // A note that arrives unseen gives nothing away: all of the gossip is from the other one.
 pub proof fn an_unseen_note_stays_secret(crossing: Crossing) {
   claim if crossing.is_unseen(:upper) {
-    every scrap in rumor(crossing) {
+    every scrap in overheard(crossing) {
       any word in crossing.courtyard.lower_note.words { word.text == scrap.text }
     }
   }
 
   claim if crossing.is_unseen(:lower) {
-    every scrap in rumor(crossing) {
+    every scrap in overheard(crossing) {
       any word in crossing.courtyard.upper_note.words { word.text == scrap.text }
     }
   }

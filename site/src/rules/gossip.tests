@@ -5,10 +5,10 @@ import ./samples { bruna, run, yard }
 test "two neighbors who look at once each bring their own words" {
   var crossing = Crossing(yard([bruna, Neighbor { ..bruna, who: :nino }], []), phase: 360)
   run(edit crossing, true, 210)
-  expect rumor(crossing).is_empty()
+  expect overheard(crossing).is_empty()
 
   run(edit crossing, false, 300)
-  scraps = rumor(crossing)
+  scraps = overheard(crossing)
   expect scraps.map(it => it.text) == ["dove", "song", "good", "soup"]
   expect told_by(scraps, :nino).map(it => it.text) == ["song"]
   expect told_by(scraps, :bruna).map(it => it.text) == ["dove", "good", "soup"]
@@ -31,5 +31,5 @@ test "a word is told as often as it's written, however long it hangs in view" {
   var crossing = Crossing(courtyard, phase: 360)
   run(edit crossing, true, 210)
   run(edit crossing, false, 2000)
-  expect rumor(crossing).map(it => it.text) == ["soup", "yes", "yes", "yes"]
+  expect overheard(crossing).map(it => it.text) == ["yes", "yes", "yes", "soup"]
 }
