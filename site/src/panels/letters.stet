@@ -54,6 +54,7 @@ view EveningPost(exchange: Exchange) {
         </p>
       }
     }
+    if exchange.afterword is some(afterword) { <p class="afterword">{afterword}</p> }
     if not exchange.memory.gossip.is_empty() {
       <Sampler title="The courtyard's version" scraps={exchange.memory.gossip}/>
     }

@@ -78,3 +78,16 @@ test "gossip that was saved in the order it was read keeps that order" {
   tab.click("Letters")
   expect tab.texts(css(".patch")) == ["purpose", "stolen"]
 }
+
+test "the afterword comes once both letters are in" {
+  tab = open_game()
+  player.leak_one_word(tab)
+  tab.click("Letters")
+  expect tab.count(css(".letters .afterword")) == 0
+  tab.click("Replay evening 1")
+  sneak_across(tab)
+  tab.click("Letters")
+  expect tab.texts(css(".letters .afterword")) == [
+    "The sock spends the night on Mira's windowsill. Teo goes about with one cold foot, beaming.",
+  ]
+}

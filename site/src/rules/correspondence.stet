@@ -6,7 +6,13 @@ import ./line { Strand }
 // A letter has no text if it has only ever arrived after being read.
 pub data Letter { key strand: Strand, text: Text? }
 
-pub data Exchange { key number: Int, title: Text, letters: List<Letter>, memory: Memory }
+pub data Exchange {
+  key number: Int,
+  title: Text,
+  letters: List<Letter>,
+  afterword: Text?,
+  memory: Memory,
+}
 
 // The letter is that evening's note if the note has won its heart, and otherwise it's a gap.
 spec fn is_deserved(letter: Letter, number: Int, strand: Strand, memory: Memory) -> Bool {
@@ -23,6 +29,7 @@ spec fn is_true_to(exchange: Exchange, album: Album) -> Bool {
     and exchange.letters.size == 2
     and is_deserved(exchange.letters[0], exchange.number, :upper, exchange.memory)
     and is_deserved(exchange.letters[1], exchange.number, :lower, exchange.memory)
+    and exchange.afterword == afterword(exchange.number, exchange.memory)
 }
 
 pub fn exchanges(album: Album) -> List<Exchange> {
@@ -41,7 +48,13 @@ pub fn exchanges(album: Album) -> List<Exchange> {
   numbers.sorted().map(number => {
     memory = album.memory(number)
     letters = Strand.all.map(strand => letter(number, strand, memory))
-    Exchange { number, title: evening.title(number), letters, memory }
+    Exchange {
+      number,
+      title: evening.title(number),
+      letters,
+      afterword: afterword(number, memory),
+      memory,
+    }
   })
 }
 
@@ -50,4 +63,10 @@ fn letter(number: Int, strand: Strand, memory: Memory) -> Letter {
 
   if not memory.hearts.keeps(strand) { return Letter { strand, text: none } }
   Letter { strand, text: evening.note(number, strand).text() }
+}
+
+fn afterword(number: Int, memory: Memory) -> Text? {
+  claim (result is not none) == (memory.hearts.upper and memory.hearts.lower)
+
+  if memory.hearts.keeps_both() { evening.afterword(number) } else { none }
 }

@@ -30,3 +30,13 @@ test "the letters are those that some try kept secret, and are all counted" (
   expect kept == expected
   expect album.letter_count() == expected.size
 }
+
+test "each evening has its own afterword, even if its letters came in separate tries" {
+  var album = Album()
+  for number in 1..=10 { album.record(number, Hearts { lower: true }, []) }
+  for number in [7, 10] { album.record(number, Hearts { upper: true }, []) }
+  expect exchanges(album).filter_map(it => it.afterword) == [
+    "Neither of them burns anything.",
+    "They could simply use the stairs now. They prefer the clothesline.",
+  ]
+}

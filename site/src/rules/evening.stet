@@ -35,14 +35,19 @@ pub fn Evening.new(number: Int) -> Evening {
     number,
     title: ever_after.title(number),
     hint: "The wedding is in spring. Until then, there's a new courtyard every evening.",
-    afterword: "They could simply use the stairs now. They prefer the clothesline.",
+    afterword: afterword(number),
     checked: ever_after.invent(number),
   }
 }
 
-// A title or a note can be had without the work of inventing its courtyard.
+// A title, an afterword or a note can be had without the work of inventing its courtyard.
 pub fn title(number: Int) -> Text {
   story.chapters.get(number - 1)?.title else ever_after.title(number)
+}
+
+pub fn afterword(number: Int) -> Text {
+  story.chapters.get(number - 1)?.afterword
+    else "They could simply use the stairs now. They prefer the clothesline."
 }
 
 pub fn note(number: Int, strand: Strand) -> Note {

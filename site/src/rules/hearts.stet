@@ -37,6 +37,8 @@ pub fn Hearts.keeps(self, strand: Strand) -> Bool {
   }
 }
 
+pub fn Hearts.keeps_both(self) -> Bool { @upper and @lower }
+
 pub fn Hearts.count(self) -> Int { [@upper, @lower, @bell].count(is_won => is_won) }
 
 // No evening has a heart that can't be won.
