@@ -15,23 +15,42 @@ table headline(upper_is_kept: Bool, lower_is_kept: Bool) -> Str {
 }
 
 pub view Verdict() {
+  var is_aside = false
+
+  fn put_aside() {
+    @is_aside = true
+    Window.scroll_to("top")
+  }
+
+  if @is_aside {
+    <div class="choices">
+      <button class="primary" autofocus on.click={@is_aside = false}>"Show the verdict"</button>
+      <button on.click={game.start_over()}>"Try again"</button>
+    </div>
+  } else {
+    <section class="verdict sheet-of-paper" aria-label="How the evening went">
+      <Secrecy/>
+      <button class="link look" on.click={put_aside()}>"Look at the courtyard"</button>
+    </section>
+  }
+}
+
+view Secrecy() {
   won = game.hearts_won
   scraps = gossip.overheard(game.attempt)
 
-  <section class="verdict sheet-of-paper" aria-label="How the evening went">
-    <h2>{headline(won.upper, won.lower)}</h2>
-    <Prizes won={won}/>
-    <div class="notes">
-      for strand in Strand.all { <NoteCard attempt={game.attempt} strand={strand}/> }
-    </div>
-    if scraps.is_empty() {
-      <p class="afterword">{game.tonight.afterword}</p>
-    } else {
-      <Sampler title="This evening's gossip" scraps={scraps}/>
-      <Tellers scraps={scraps}/>
-    }
-    <Choices is_secret={scraps.is_empty()}/>
-  </section>
+  <h2>{headline(won.upper, won.lower)}</h2>
+  <Prizes won={won}/>
+  <div class="notes">
+    for strand in Strand.all { <NoteCard attempt={game.attempt} strand={strand}/> }
+  </div>
+  if scraps.is_empty() {
+    <p class="afterword">{game.tonight.afterword}</p>
+  } else {
+    <Sampler title="This evening's gossip" scraps={scraps}/>
+    <Tellers scraps={scraps}/>
+  }
+  <Choices is_secret={scraps.is_empty()}/>
 }
 
 view Prizes(won: Hearts) {

@@ -99,3 +99,18 @@ test "gossip goes in the order written, Mira's words and then Teo's" {
   expect tab.texts(css(".patch")).join(" ") == "stolen sock back confess sock on purpose"
   expect tab.texts(css(".tellers q")) == ["stolen… sock… back… confess… sock… on… purpose!"]
 }
+
+test "the verdict can be put aside to look at the marks, and brought back by the keyboard" {
+  tab = open_game()
+  haul(tab, 8.5s)
+  tab.click("Look at the courtyard")
+  expect tab.count(css(".verdict")) == 0 and tab.count(css(".giveaway")) == 2
+  tab.press("space")
+  expect tab.is_visible("The whole courtyard is talking")
+
+  tab.click("Look at the courtyard")
+  tab.click("Try again")
+  expect tab.count(css(".giveaway")) == 0
+  haul(tab, 8.5s)
+  expect tab.is_visible("The whole courtyard is talking")
+}

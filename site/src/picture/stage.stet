@@ -6,7 +6,7 @@ import ./clothesline { Paper, Rope, Writing }
 import ./laundry { Washing }
 import ./scenery { Scenery }
 import ./sweethearts { Flutter, Sweethearts }
-import ./whispers { Whispers }
+import ./whispers { Giveaways, Whispers }
 import ./windows { Beam, Lamplight, Windows }
 
 const view_box = "-60 -20 1320 740"
@@ -28,6 +28,7 @@ pub view Stage(attempt: Crossing) {
       for neighbor in @neighbors key neighbor.who {
         <Beam neighbor={neighbor} cloths={@cloths} phase={attempt.phase}/>
       }
+      <Giveaways attempt={attempt}/>
       for strand in Strand.all { <Writing attempt={attempt} strand={strand}/> }
       <Washing cloths={@cloths}/>
       <Whispers attempt={attempt}/>

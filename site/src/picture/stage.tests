@@ -75,6 +75,15 @@ fn expect_note(tab: BrowserTab, attempt: Crossing, strand: Strand) {
   expect tab.attribute(css(writing), "transform") == translation(peg)
   expect tab.is_visible(css(".note.{strand.name} .read")) != attempt.is_unseen(strand)
 
+  giveaway = ".giveaway.{strand.name}"
+  if attempt.glimpses.filter(it => it.strand == strand).min_by(it => it.elapsed) is some(first) {
+    expect tab.attribute(css(giveaway), "transform")
+      == translation(first.word.spot(strand, first.hauled))
+    expect tab.attribute(css("{giveaway} .stitch"), "stroke") == "{first.reader.who.color}"
+  } else {
+    expect tab.count(css(giveaway)) == 0
+  }
+
   words = attempt.courtyard.note(strand).words
   expect tab.texts(css("{writing} text")) == words.map(word => word.text)
   for i, word in words {

@@ -11,4 +11,7 @@ text {
 
 .thread { stroke: #e01e45; stroke-width: 3; stroke-dasharray: 9 5; animation: fade 600ms forwards }
 
+.giveaway { stroke-width: 6; stroke-linecap: round }
+.edge { stroke: var(--cream); stroke-width: 11 }
+
 @keyframes fade { to { opacity: 0 } }

@@ -29,3 +29,17 @@ view Whisper(glimpse: Glimpse) {
     <text x={width / 2}>{glimpse.word.text}</text>
   </g>
 }
+
+// A cross stitch stays where each note first gave a word away.
+pub view Giveaways(attempt: Crossing) {
+  cross = "M-8-8L8 8M8-8L-8 8"
+
+  for strand in Strand.all {
+    glimpse = attempt.first_glimpse(strand) else continue
+    spot = glimpse.word.spot(strand, glimpse.hauled)
+    <g class="giveaway {strand.name}" transform="translate({spot.x} {spot.y})">
+      <path class="edge" d={cross}/>
+      <path class="stitch" d={cross} stroke={glimpse.reader.who.color}/>
+    </g>
+  }
+}

@@ -66,6 +66,11 @@ pub fn Crossing.was_read(self, strand: Strand, word: Word) -> Bool {
   @glimpses.any(glimpse => glimpse.strand == strand and glimpse.word == word)
 }
 
+// The first word that this note gave away.
+pub fn Crossing.first_glimpse(self, strand: Strand) -> read Glimpse? {
+  @glimpses.first_where(glimpse => glimpse.strand == strand)
+}
+
 // What this resident has read less than `ticks` ago.
 pub fn Crossing.recent_glimpses(self, who: Resident, ticks: Int) -> List<Glimpse> {
   @glimpses.filter(glimpse => glimpse.reader.who == who and @elapsed - glimpse.elapsed < ticks)
