@@ -20,10 +20,15 @@ main {
   .picture { width: auto; margin-inline: -1rem }
 }
 
-/* On a phone that's turned sideways, the picture itself is the haul button. */
+/* On a phone that's turned sideways, the controls are beside the picture and the cards are below. */
 @media (max-height: 32rem) {
   main { --picture-width: calc((100dvh - 4.6rem) * 1320 / 740); gap: 0.2rem; padding-top: 0.2rem }
   .hint { font-size: 0.9rem }
+}
+
+@media (max-height: 32rem) and (orientation: landscape) {
+  .play { display: grid; grid-template-columns: 1fr 1fr clamp(9.5rem, 25%, 13rem); gap: 0 0.75rem }
+  .picture { grid-column: span 2 }
 }
 
 /* A small one has a masthead of two rows, and no room for the picture at full width. */

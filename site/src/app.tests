@@ -122,3 +122,19 @@ test "however a try begins, the whole courtyard is on the screen" {
   tab.press_in("Hold to haul", "r")
   expect_whole_picture(tab, height)
 }
+
+fn expect_beside_picture(tab: BrowserTab, target: Str, width: Int, height: Int) {
+  box = tab.bounding_box(target)
+  expect box.x >= 0.0 and box.x + box.width <= F64(width)
+  expect box.y >= 0.0 and box.y + box.height <= F64(height)
+  expect not box.overlaps(tab.bounding_box(css(".stage")))
+}
+
+test "a sideways phone shows the clock and the bell along with the whole picture" {
+  set_time_limit(3m)
+  (width, height) = each((568, 320), (667, 375), (844, 390))
+  tab = open_game()
+  tab.resize(width, height)
+  expect_whole_picture(tab, height)
+  for part in [".elapsed", ".bell"] { expect_beside_picture(tab, css(part), width, height) }
+}

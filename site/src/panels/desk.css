@@ -53,10 +53,19 @@ figcaption {
 .leaked { color: var(--thread); font-weight: bold }
 mark { padding: 0; background: var(--lamp); color: #a3102f; text-decoration: underline dashed }
 
-@media (hover: none) { kbd { display: none } }
+/* Some touch screens say that they can hover. */
+@media (hover: none), (any-pointer: coarse) { kbd { display: none } }
 
 @media (max-width: 44rem) {
   .desk { grid-template-columns: 1fr }
   .controls { order: 1 }
   #haul { height: 4.2rem }
+}
+
+/* On a sideways phone the controls go beside the picture, in the grid that app.css lays out. */
+@media (max-height: 32rem) and (orientation: landscape) {
+  .desk { display: contents }
+  .controls { grid-area: 1 / 3; align-self: center }
+  #haul { height: 2.9rem; padding-inline: 0; font-size: 1rem }
+  .clock { flex-direction: column; align-items: center; margin-inline: 0 }
 }

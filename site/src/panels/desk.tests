@@ -36,3 +36,12 @@ test "the one word that pokes into the light is marked, counted and repeated at 
   wait(1s)
   expect tab.count(css(".whisper")) == 0
 }
+
+test "the button names Space, except on a touch screen" {
+  set_time_limit(2m)
+  has_touch = each(false, true)
+  tab = test_tabs.open_blank_tab()
+  if has_touch { tab.add_touch_screen() }
+  tab.visit("/")
+  expect tab.is_visible(css("#haul kbd")) == not has_touch
+}

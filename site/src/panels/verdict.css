@@ -14,7 +14,7 @@
 
 h2 { margin: 0; font-size: 1.7rem; font-style: italic }
 
-.prizes, .choices { display: flex; flex-wrap: wrap; gap: 0.4rem 1rem; justify-content: center }
+.prizes, .choices { display: flex; flex-wrap: wrap; gap: 0.4rem 1rem; place-content: center }
 .prizes { margin: 0; padding: 0; font-size: 0.9rem }
 .prizes li { display: flex; gap: 0.3rem; align-items: center; margin: 0; color: #7b6570 }
 .prizes li.won { color: inherit }
