@@ -57,14 +57,20 @@ pub fn told_by(scraps: [Scrap], teller: Resident) -> List<Scrap> {
 }
 
 // Nobody pronounces the punctuation.
-pub fn Scrap.spoken(self) -> Text {
-  spec has_mark = @text.size > 0 and @text[@text.size - 1] is '.' | ',' | '!' | '?'
-  claim result.bytes == @text.bytes[..@text.size - (if has_mark { 1 } else { 0 })]
+pub fn spoken(word: Str) -> Text {
+  spec has_mark = word.size > 0 and word[word.size - 1] is '.' | ',' | '!' | '?'
+  claim result.bytes == word.bytes[..word.size - (if has_mark { 1 } else { 0 })]
 
-  match @text.bytes.last() {
-    some('.' | ',' | '!' | '?') => @text[..@text.size - 1]
-    else => @text
+  match word.bytes.last() {
+    some('.' | ',' | '!' | '?') => word[..word.size - 1]
+    else => word
   }
+}
+
+pub fn Scrap.spoken(self) -> Text {
+  claim result == spoken(@text)
+
+  spoken(@text)
 }
 
 // A note that arrives unseen gives nothing away: all of the gossip is from the other one.

@@ -1,0 +1,54 @@
+import ./courtyard { Courtyard, Neighbor }
+import ./note { Note }
+import ./samples { bruna, run, yard }
+
+const dove = Rumor {
+  words: ["soup", "dove"],
+  secrets: ["poison"],
+  outcome: "Nobody stays to supper.",
+}
+
+// Both notes hang in front of Signora Bruna and Little Nino until every word has been read.
+fn dangle(upper: Str, lower: Str) -> Crossing {
+  watched = yard([bruna, Neighbor { ..bruna, who: :nino }], [])
+  courtyard = Courtyard { ..watched, upper_note: Note(upper), lower_note: Note(lower) }
+  var crossing = Crossing(courtyard, phase: 360)
+  run(edit crossing, true, 210)
+  run(edit crossing, false, 300)
+  crossing
+}
+
+fn deliver(upper: Str, lower: Str) -> Crossing {
+  var crossing = dangle(upper, lower)
+  run(edit crossing, true, 210)
+  crossing
+}
+
+test "words match by spelling, whatever their capitals and closing punctuation" {
+  expect dove.role(each("soup", "Soup!", "SOUP,", "dove.", "Dove?")) == :rumor
+  expect dove.role("Poison.") == :secret
+  expect dove.role(each("doves", "dove's", "so", "", "?")) == :plain
+}
+
+test "a rumor is planted only on arrival, and is stitched in its own order" {
+  expect dove.thimble(dangle("Dove! a", "b soup")) is none
+  expect dove.thimble(deliver("Dove! a", "b soup")) == Thimble {
+    patches: [Scrap { text: "soup", teller: :nino }, Scrap { text: "dove", teller: :bruna }],
+    outcome: "Nobody stays to supper.",
+  }
+}
+
+test "two copies of one word go to its first reader, and don't make up for another word" {
+  crossing = deliver("dove", "Dove!")
+  expect crossing.glimpses.map(it => (it.strand, it.reader.who))
+    == [(:lower, :bruna), (:upper, :nino)]
+  expect dove.patches(crossing) == [none, Scrap { text: "dove", teller: :bruna }]
+  expect dove.thimble(crossing) is none
+}
+
+test "any secret spoils it, and each of its readers is named" {
+  crossing = deliver("dove poison", "soup Poison!")
+  expect dove.patches(crossing).all(it => it is not none) and dove.thimble(crossing) is none
+  expect dove.slips(crossing).map(it => it.teller) == [:nino, :bruna]
+  expect not Rumor { ..dove, secrets: ["arsenic", "poison"] }.is_planted_by(crossing)
+}
