@@ -190,6 +190,10 @@ fn Crossing.glance(self, reader: Neighbor, strands: [Strand]) -> Glimpse? {
     every strand in strands { sees_nothing_new(reader, strand, self) }
   }
 
+  // Checking a rumor takes some 400,000 ticks, so most words are ruled out before can_see is asked.
+  if not reader.routine.is_open(@phase) { return none }
+  gaze = reader.gaze_at(@phase)
+
   var best: Glimpse? = none
   for at, strand in strands {
     invariant if best is none {
@@ -204,7 +208,8 @@ fn Crossing.glance(self, reader: Neighbor, strands: [Strand]) -> Glimpse? {
         }
       }
 
-      if not @courtyard.can_see(reader, word.spot(strand, @hauled), @phase) { continue }
+      spot = word.spot(strand, @hauled)
+      if not gaze.holds(spot) or not @courtyard.can_see(reader, spot, @phase) { continue }
       if @was_read(strand, word) { continue }
       if best is some(other) and other.word.width >= word.width { continue }
       best = Glimpse { reader, strand, word, hauled: @hauled, phase: @phase, elapsed: @elapsed }

@@ -3,6 +3,8 @@ import ./ever_after
 import ./line { Strand }
 import ./note { Note }
 import ./planner
+import ./plot { Plot }
+import ./plotter
 import ./safety { Checked }
 import ./story { Chapter }
 
@@ -53,4 +55,10 @@ pub fn afterword(number: Int) -> Text {
 pub fn note(number: Int, strand: Strand) -> Note {
   chapter = story.chapters.get(number - 1) else return ever_after.note(number, strand)
   chapter.courtyard.note(strand)
+}
+
+// The evening's rumor, unless no fair one is found. This takes about a second, so it's no part of
+// opening the evening.
+pub fn find_plot(number: Int) -> Plot? {
+  plotter.hatch(Evening(number).checked, ever_after.rumors(number))
 }

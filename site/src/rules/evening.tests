@@ -1,8 +1,10 @@
 import ./courtyard { Courtyard }
+import ./crossing { Crossing }
 import ./hearts
 import ./line { Strand }
 import ./note
 import ./routine { Phase, round }
+import ./rumor { Rumor }
 import ./safety { Plan }
 
 test "no chapter can be crossed unseen just by holding on" {
@@ -75,4 +77,55 @@ test "an evening far in the future opens, and is fair" (later: u32, lead: Phase)
   expect checked.plan.stops() >= 2 and checked.bell() <= 20 * routine.second
   expect_everyone_at_home(checked.courtyard)
   expect_a_perfect_demonstration(checked, lead)
+}
+
+// A plain model of a rumor try, from the ticket's words. The rope is pressed and released by turns.
+fn plays_and_plants(courtyard: Courtyard, told: Rumor, turns: [Int]) -> Bool {
+  var crossing = Crossing(courtyard, phase: turns[0].floor_mod(round))
+  var now = turns[0], is_held = false
+  while not crossing.has_arrived() {
+    if turns.has(now) { is_held = not is_held }
+    crossing.tick(is_held)
+    now += 1
+  }
+
+  seen = crossing.glimpses.map(it => it.word.text.lower_ascii())
+  told.words.all(word => has_a_copy(seen, word))
+    and not told.secrets.any(word => has_a_copy(seen, word))
+}
+
+fn has_a_copy(seen: [Text], word: Str) -> Bool {
+  ["", ".", ",", "!", "?"].any(mark => seen.has("{word.lower_ascii()}{mark}"))
+}
+
+fn expect_a_fair_rumor(found: Plot, number: Int) {
+  courtyard = Evening(number).checked.courtyard
+  for which in 0..found.turns.size {
+    for ticks in [-6, 0, 6] {
+      var turns = copy found.turns
+      turns[which] += ticks
+      expect plays_and_plants(courtyard, found.rumor, turns)
+    }
+  }
+
+  dashes = List.filled_by(720, start => plays_and_plants(courtyard, found.rumor, [start]))
+  expect dashes.count(is_planted => is_planted) <= 72
+
+  // This follows the plan as "Show me" does.
+  plan = found.plan()
+  var crossing = found.crossing(60)
+  for _ in 0..60 + plan.hauls.size { crossing.tick(plan.says_haul(crossing)) }
+  expect found.rumor.is_planted_by(crossing)
+}
+
+test "invented evenings have fair rumors" {
+  set_time_limit(2m)
+  number = each(10..30)
+  expect_a_fair_rumor(find_plot(number) else panic("it has no rumor"), number)
+}
+
+test "the first invented rumor is the haunted bicycle, and the first evening with none is the 42nd" {
+  set_time_limit(2m)
+  expect find_plot(10)?.rumor.words.join(" ") == "haunted bicycle"
+  for number in 30..=42 { expect (find_plot(number) is none) == (number == 42) }
 }

@@ -8,14 +8,22 @@ import ./line { Strand }
 import ./note { Note, middle_row }
 import ./planner
 import ./routine { Routine, Swing, second }
+import ./rumor { Rumor }
 import ./safety { Checked }
 import ./sight { Point }
 import ./story
 
+data Opening { text: Text, verb: Text }
+
 // The sizes of these lists share no factor, so it takes 1,001 notes for one to come round again.
-const openings: List<Text> = [
-  "I adore your", "I dreamt of your", "Bring me your", "I forgive your", "Never hide your",
-  "I still miss your", "Lend me your",
+const openings: List<Opening> = [
+  Opening { text: "I adore your", verb: "adore" },
+  Opening { text: "I dreamt of your", verb: "dreamt" },
+  Opening { text: "Bring me your", verb: "bring" },
+  Opening { text: "I forgive your", verb: "forgive" },
+  Opening { text: "Never hide your", verb: "hide" },
+  Opening { text: "I still miss your", verb: "miss" },
+  Opening { text: "Lend me your", verb: "lend" },
 ]
 
 const adjectives: List<Text> = [
@@ -28,12 +36,45 @@ const nouns: List<Text> = [
   "snoring", "tomatoes", "umbrella", "freckles", "tango",
 ]
 
-fn noun(number: Int, strand: Strand) -> Text { nouns[(2 * number + Int(strand)) % nouns.size] }
+fn serial(number: Int, strand: Strand) -> Int { 2 * number + Int(strand) }
+
+fn opening(number: Int, strand: Strand) -> Opening {
+  openings[serial(number, strand) % openings.size]
+}
+
+fn adjective(number: Int, strand: Strand) -> Text {
+  adjectives[serial(number, strand) % adjectives.size]
+}
+
+fn noun(number: Int, strand: Strand) -> Text { nouns[serial(number, strand) % nouns.size] }
 
 pub fn note(number: Int, strand: Strand) -> Note {
-  serial = 2 * number + Int(strand)
-  (opening, adjective) = (openings[serial % openings.size], adjectives[serial % adjectives.size])
-  Note("{opening} / {adjective} / {noun(number, strand)}.")
+  Note("{opening(number, strand).text} / {adjective(number, strand)} / {noun(number, strand)}.")
+}
+
+// The rumors to choose from, best first. The best pin one note's adjective on the other's noun, and
+// keep secret a word that would give the mix-up away.
+pub fn rumors(number: Int) -> List<Rumor> {
+  (her_adjective, her_noun) = (adjective(number, :upper), noun(number, :upper))
+  (his_adjective, his_noun) = (adjective(number, :lower), noun(number, :lower))
+  pairs = [
+    [his_adjective, her_noun],
+    [her_adjective, his_noun],
+    [her_adjective, her_noun],
+    [his_adjective, his_noun],
+  ]
+  secrets = [
+    her_adjective,
+    his_adjective,
+    her_noun,
+    his_noun,
+    opening(number, :upper).verb,
+    opening(number, :lower).verb,
+  ]
+  pairs.flat_map(words => {
+    outcome = "By morning, everyone has a cousin who can swear to the {words.join(" ")}."
+    secrets.filter(it => not words.has(it)).map(it => Rumor { words, secrets: [it], outcome })
+  })
 }
 
 pub fn title(number: Int) -> Text {

@@ -16,3 +16,14 @@ test "every pair of invented notes can cross the spare courtyard" {
   set_time_limit(3m)
   for number in 0..note_cycle { expect invent(number, tries: 0).courtyard == spare(number) }
 }
+
+test "every invented rumor is an adjective and a noun from the notes, and its secret is another word" {
+  for number in 0..note_cycle {
+    written = Strand.all.flat_map(strand => note(number, strand).words.map(it => it.text))
+    for idea in rumors(number) {
+      expect idea.words.size == 2 and adjectives.has(idea.words[0]) and nouns.has(idea.words[1])
+      expect Set.of(idea.words + idea.secrets).size == 3
+      expect (idea.words + idea.secrets).all(word => rumor.is_among(word, written))
+    }
+  }
+}

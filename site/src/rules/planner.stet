@@ -6,10 +6,10 @@ import ./routine
 import ./safety { Checked, Plan }
 
 // The search works in beats of a tenth of a second, and in steps of one beat's hauling.
-const beat_ticks = 6
-const beats = routine.round / beat_ticks
-const step_length = beat_ticks * line.pace
-const last_step = line.travel / step_length
+pub const beat_ticks = 6
+pub const beats = routine.round / beat_ticks
+pub const step_length = beat_ticks * line.pace
+pub const last_step = line.travel / step_length
 
 // A stop counts as this many extra beats, so that a plan doesn't stutter.
 const stop_cost = 6
@@ -21,7 +21,7 @@ pub fn solve(take courtyard: Courtyard) -> Checked? {
   safety.check(courtyard, plan)
 }
 
-fn cell(step: Int, beat: Int) -> Int { step * beats + beat.floor_mod(beats) }
+pub fn cell(step: Int, beat: Int) -> Int { step * beats + beat.floor_mod(beats) }
 
 // Marks each cell that's within a step and a beat of being seen.
 fn danger_map(courtyard: Courtyard) -> List<Bool> {
