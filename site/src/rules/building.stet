@@ -50,4 +50,4 @@ pub fn shutters(period: Duration, opens_at: Duration = 0s, open_for: Duration = 
   Routine { period: ticks(period), opens_at: ticks(opens_at), open_for: ticks(open_for) }
 }
 
-fn ticks(time: Duration) -> Int { time.ms() * second / 1000 }
+pub fn ticks(time: Duration) -> Int { time.ms() * second / 1000 }

@@ -7,6 +7,7 @@ import ./plot { Plot }
 import ./plotter
 import ./safety { Checked }
 import ./story { Chapter }
+import ./building
 
 pub data Evening { number: Int, title: Text, hint: Text, afterword: Text, checked: Checked }
 
@@ -57,8 +58,15 @@ pub fn note(number: Int, strand: Strand) -> Note {
   chapter.courtyard.note(strand)
 }
 
-// The evening's rumor, unless no fair one is found. This takes about a second, so it's no part of
+// The evening's rumor, unless no fair one is found. This can take a second, so it's no part of
 // opening the evening.
 pub fn find_plot(number: Int) -> Plot? {
-  plotter.hatch(Evening(number).checked, ever_after.rumors(number))
+  claim if result is some(found) { found.checked == Evening(number).checked }
+
+  checked = Evening(number).checked
+  if story.chapters.get(number - 1) is some(chapter) {
+    return plot.check(checked, chapter.rumor, chapter.rumor_turns.map(building.ticks))
+  }
+
+  plotter.hatch(checked, ever_after.rumors(number))
 }

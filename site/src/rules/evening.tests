@@ -118,9 +118,9 @@ fn expect_a_fair_rumor(found: Plot, number: Int) {
   expect found.rumor.is_planted_by(crossing)
 }
 
-test "invented evenings have fair rumors" {
+test "every chapter has a fair rumor, and so do the first twenty invented evenings" {
   set_time_limit(2m)
-  number = each(10..30)
+  number = each(1..30)
   expect_a_fair_rumor(find_plot(number) else panic("it has no rumor"), number)
 }
 

@@ -3,9 +3,11 @@ import ./building { hang, neighbor, shutters }
 import ./courtyard { Courtyard }
 import ./note { Note }
 import ./routine { Swing, second }
+import ./rumor { Rumor }
 
-// The afterword is told when both notes arrive unseen.
-pub data Chapter { title: Text, hint: Text, afterword: Text, courtyard: Courtyard }
+// The afterword is told when both notes arrive unseen. `rumor_turns` are the times to press, release
+// and press again that plant the rumor.
+pub data Chapter { title: Text, hint: Text, afterword: Text, rumor: Rumor, rumor_turns: List<Duration>, courtyard: Courtyard }
 
 pub const chapters: List<Chapter> = [
   sock,
@@ -23,6 +25,12 @@ const sock = Chapter {
   title: "The Sock",
   hint: "Get both love notes across unread. Haul while her shutters are shut, and stop behind the sheet.",
   afterword: "The sock spends the night on Mira's windowsill. Teo goes about with one cold foot, beaming.",
+  rumor: Rumor {
+    words: ["stolen", "sock"],
+    secrets: ["confess"],
+    outcome: "Signora Bruna sits up all night with a broom, guarding her stockings from the Sock Thief.",
+  },
+  rumor_turns: [3s, 6.5s, 8.5s, 9.7s, 14.5s],
   courtyard: Courtyard {
     neighbors: [neighbor(:bruna, :upstairs, 600, (270, 930), shutters(6s, open_for: 2.2s))],
     sheets: [hang(:long_sheet, 600, 170)],
@@ -35,6 +43,12 @@ pub const ransom = Chapter {
   title: "The Ransom",
   hint: "Two neighbors take turns. The dial by each window shows when it will open.",
   afterword: "Mira sings a little louder. Teo is seen borrowing a ladder.",
+  rumor: Rumor {
+    words: ["singing", "figs"],
+    secrets: ["ransom"],
+    outcome: "The baker holds a fig to his ear, hears a faint tenor, and doubles the price of his tarts.",
+  },
+  rumor_turns: [0.8s, 2.7s, 7.9s],
   courtyard: Courtyard {
     neighbors: [
       neighbor(:bruna, :upstairs, 450, (245, 680), shutters(6s)),
@@ -50,6 +64,12 @@ const figs = Chapter {
   title: "The Figs",
   hint: "A small towel near a window casts a wide shadow. Shade is as safe as cloth.",
   afterword: "She saves him the last fig, and then eats it, and then feels dreadful.",
+  rumor: Rumor {
+    words: ["bishop's", "nine", "regrets"],
+    secrets: ["robbed"],
+    outcome: "Father Anselmo writes to say that all nine are forgiven. The bishop wires back: WHO TOLD YOU.",
+  },
+  rumor_turns: [9.7s, 13.2s, 14.6s, 16.6s, 19.1s],
   courtyard: Courtyard {
     neighbors: [neighbor(:anselmo, :downstairs, 600, (260, 940), shutters(6s, open_for: 2.6s))],
     sheets: [hang(:low_towel, 600, 84)],
@@ -62,6 +82,12 @@ const dance = Chapter {
   title: "The Dance",
   hint: "Little Nino peeks often, but never for long. Hop from sheet to sheet.",
   afterword: "At midnight there are two shadows behind the chapel, and one keeps saying sorry.",
+  rumor: Rumor {
+    words: ["midnight", "goat", "dance"],
+    secrets: ["chapel"],
+    outcome: "Little Nino sells forty tickets. The goat, who was not consulted, eats thirty-nine.",
+  },
+  rumor_turns: [3.8s, 4.6s, 5.4s, 6.1s, 7s],
   courtyard: Courtyard {
     neighbors: [
       neighbor(:nino, :upstairs, 600, (260, 940), shutters(3s, open_for: 1.3s)),
@@ -79,6 +105,12 @@ const shoes = Chapter {
   title: "The Ruined Shoes",
   hint: "The Colonel sweeps his spyglass to and fro. Hide, and let it pass over you.",
   afterword: "The shoes go on the mantelpiece. The scarf is not returned.",
+  rumor: Rumor {
+    words: ["buried", "shoes"],
+    secrets: ["scarf"],
+    outcome: "The Colonel digs up the whole courtyard. He finds no shoes, and puts in potatoes to save face.",
+  },
+  rumor_turns: [1.9s, 2.3s, 2.7s],
   courtyard: Courtyard {
     neighbors: [
       neighbor(:colonel, :upstairs, 600, (260, 420), shutters(12s, open_for: 9s), sweep: Swing {
@@ -95,6 +127,12 @@ const mother = Chapter {
   title: "Mother Suspects",
   hint: "Widow Pia hardly blinks, but someone is reeling a sheet along. Travel with it.",
   afterword: "Mira's mother says nothing, and hangs out an extra sheet.",
+  rumor: Rumor {
+    words: ["incurable", "laundry"],
+    secrets: ["Mother"],
+    outcome: "Widow Pia's five sisters arrive in black, and sit up with a pillowcase until the end.",
+  },
+  rumor_turns: [3.7s, 7.8s, 12.9s],
   courtyard: Courtyard {
     neighbors: [
       neighbor(:pia, :upstairs, 750, (630, 870), shutters(12s, opens_at: 3s, open_for: 11s)),
@@ -109,6 +147,12 @@ const confession = Chapter {
   title: "The Confession",
   hint: "What hides you from upstairs may not hide you from downstairs.",
   afterword: "Neither of them burns anything.",
+  rumor: Rumor {
+    words: ["burn", "the", "sock"],
+    secrets: ["love", "loved"],
+    outcome: "The baker lends his oven, and Father Anselmo says a few words. It is the wrong sock.",
+  },
+  rumor_turns: [5.8s, 9.2s, 14.1s],
   courtyard: Courtyard {
     neighbors: [
       neighbor(:bruna, :upstairs, 450, (250, 680), shutters(6s, open_for: 2.5s)),
@@ -125,6 +169,12 @@ const question = Chapter {
   title: "The Question",
   hint: "Word has got round. Watch for a while first: the clock waits for your first haul.",
   afterword: "The two questions pass each other in the middle. Nobody sleeps.",
+  rumor: Rumor {
+    words: ["pawned", "laundry"],
+    secrets: ["enough", "marry"],
+    outcome: "The Colonel storms the pawnshop, and marches home in triumph with a stranger's nightgown.",
+  },
+  rumor_turns: [8.4s, 13.5s, 14.7s],
   courtyard: Courtyard {
     neighbors: [
       neighbor(:pia, :upstairs, 300, (330, 560), shutters(6s, open_for: 3.5s)),
@@ -152,6 +202,12 @@ const answer = Chapter {
   title: "The Answer",
   hint: "Everyone is home tonight. Take it one shelter at a time.",
   afterword: "They tell the neighbors themselves, and everyone pretends to have known all along.",
+  rumor: Rumor {
+    words: ["sock", "forever"],
+    secrets: ["yes"],
+    outcome: "Nobody knows what it means, but it sounds stirring. By Sunday it's the town motto.",
+  },
+  rumor_turns: [10.5s, 12.3s, 13.8s],
   courtyard: Courtyard {
     neighbors: [
       neighbor(:bruna, :upstairs, 300, (310, 500), shutters(6s, open_for: 3s)),
