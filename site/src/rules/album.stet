@@ -2,12 +2,14 @@
 import json { Json }
 import ./gossip { Scrap }
 import ./hearts { Hearts }
+import ./rumor { Thimble }
 
-// Hearts add up over every try. The gossip is from the last try that caused any.
-pub data Memory { hearts: Hearts = Hearts {}, gossip: List<Scrap> = [] }
+// Hearts add up over every try. The gossip is from the last try that caused any, and the thimble is
+// from the first that planted the rumor.
+pub data Memory { hearts: Hearts = Hearts {}, gossip: List<Scrap> = [], thimble: Thimble? = none }
 Memory is Json
 
-// The key is the evening's number. Other modules can write to it only through `record`.
+// The key is the evening's number. Other modules can write to it only by `record` and `plant`.
 pub type Album { pub readonly evenings: Map<Int, Memory> = Map() }
 pub Album is Json
 
@@ -17,7 +19,7 @@ pub fn Album.memory(self, number: Int) -> Memory {
   claim if @evenings.get(number) is some(memory) {
     result == memory
   } else {
-    not has_a_heart(result) and result.gossip.is_empty()
+    not has_a_heart(result) and result.gossip.is_empty() and result.thimble is none
   }
 
   @evenings.get(number) else Memory {}
@@ -34,6 +36,7 @@ pub fn Album.record(edit self, number: Int, won: Hearts, gossip: [Scrap]) {
   claim @memory(number).hearts.bell == (before.bell or won.bell)
   claim @memory(number).gossip
     == if gossip.is_empty() { old @memory(number).gossip } else { gossip }
+  claim @memory(number).thimble == old @memory(number).thimble
   claim every other, memory in old @evenings { other == number or @evenings.get(other) == memory }
   claim every other: Int {
     @evenings.has(other) == (other == number or (old @evenings).has(other))
@@ -44,6 +47,29 @@ pub fn Album.record(edit self, number: Int, won: Hearts, gossip: [Scrap]) {
   if won.lower { memory.hearts.lower = true }
   if won.bell { memory.hearts.bell = true }
   if not gossip.is_empty() { memory.gossip = gossip }
+}
+
+// It takes both notes' hearts, which an evening can lack here only if the save was lost mid-try.
+pub fn Album.plant(edit self, number: Int, won: Thimble) {
+  spec before = old @memory(number)
+  spec is_first = before.hearts.upper and before.hearts.lower and before.thimble is none
+  claim @memory(number).thimble == if is_first { some(won) } else { before.thimble }
+  claim every other: Int {
+    other == number or @memory(other) == (old self).memory(other)
+  }
+
+  // Nothing else changes, so the letters and the open evenings are as they were.
+  claim every other: Int {
+    @evenings.has(other) == (old @evenings).has(other)
+      and @memory(other).hearts == (old self).memory(other).hearts
+      and @memory(other).gossip == (old self).memory(other).gossip
+  }
+
+  claim @latest() == old @latest()
+
+  if edit @evenings.get(number) is some(memory) {
+    if memory.hearts.keeps_both() and memory.thimble is none { memory.thimble = won }
+  }
 }
 
 // The last evening that can be played. It takes one heart to move on to the next.
@@ -66,4 +92,9 @@ pub fn Album.letter_count(self) -> Int {
   }
 
   count
+}
+
+pub fn Album.thimble_count(self) -> Int {
+  latest = @latest()
+  @evenings.count((number, memory) => 1 <= number <= latest and memory.thimble is not none)
 }

@@ -29,3 +29,24 @@ test "a save from an earlier build still reads" {
   expect json.decode<Album>(text).memory(1)
     == Memory { hearts: Hearts { upper: true }, gossip: [Scrap { text: "on", teller: :bruna }] }
 }
+
+test "a thimble is kept from its first planting, whatever tries come after" {
+  first = Thimble { patches: [Scrap { text: "goat", teller: :nino }], outcome: "It eats a hat." }
+  second = Thimble { ..first, patches: [Scrap { text: "goat", teller: :pia }] }
+  both = Hearts { upper: true, lower: true }
+  var album = Album {}
+  for number in [1, 2, 3, 99] { album.record(number, both, []) }
+  for number in [1, 3, 99] { album.plant(number, first) }
+  album.plant(1, second)
+  album.record(1, Hearts {}, second.patches)
+  expect album.memory(1) == Memory { hearts: both, gossip: second.patches, thimble: first }
+
+  // The 99th can't be reached.
+  expect album.thimble_count() == 2
+}
+
+test "a rumor that arrives after the save was lost leaves it empty" (won: Thimble) {
+  var album = Album {}
+  album.plant(1, won)
+  expect album == Album {}
+}
