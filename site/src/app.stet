@@ -9,10 +9,12 @@ import ./rules/album { Album }
 import ./rules/crossing { Crossing }
 import ./rules/gossip
 import ./rules/hearts
+import ./rules/plot
+import ./rules/rumor { Rumor }
 import ./rules/safety { Checked }
 
 // No try begins in a courtyard that hasn't been checked.
-claim never uses Crossing.new except [Checked.crossing, safety.check]
+claim never uses Crossing.new except [Checked.crossing, safety.check, plot.plants]
 
 // Whatever goes into the album is what the rules made of a try.
 claim before Album.record(_, _, won, scraps) {
@@ -20,6 +22,10 @@ claim before Album.record(_, _, won, scraps) {
     won == earned
       and any gossip.overheard(source) returned heard { source == attempt and scraps == heard }
   }
+}
+
+claim before Album.plant(_, _, won) {
+  any Rumor.thimble(_, _) returned judged { judged == won }
 }
 
 fn press(event: KeyEvent) {
@@ -44,8 +50,12 @@ view Page() {
   <main id="top" on.keydown={press(event)} on.keyup={release(event)}>
     <Masthead/>
     <p class="hint" role="status">
-      if game.is_demonstration {
+      if game.is_demonstration and game.is_rumor_try {
+        "Here is one way to plant it. Press at any time to take your own turn."
+      } else if game.is_demonstration {
         "Here is one safe way across. Press at any time to take your own turn."
+      } else if game.is_rumor_try {
+        "Let the neighbors read every word of the rumor, but no secret."
       } else {
         {game.tonight.hint}
       }

@@ -6,6 +6,7 @@ import ./rules/crossing { Crossing }
 import ./rules/evening { Evening }
 import ./rules/gossip
 import ./rules/hearts
+import ./rules/plot { Plot }
 import ./rules/routine
 
 const tick_ms = 1000.0 / F64(routine.second)
@@ -26,23 +27,37 @@ pub var is_demonstration = false
 pub var shows_verdict = false
 pub var shows_letters = false
 
+// This is none in an ordinary try.
+var afoot: Plot? = none
+pub live rumor = @afoot?.rumor
+pub live is_rumor_try = @afoot is not none
+
 pub live hearts_won = hearts.earned(@attempt, @tonight.checked.bell())
 pub live can_go_on = @tonight.number < @memories.latest()
 
-pub live is_hauling = if @is_demonstration {
-  @tonight.checked.plan.says_haul(@attempt)
-} else {
-  hands.is_holding
-}
+live plan = @afoot?.plan() else @tonight.checked.plan
+pub live is_hauling = if @is_demonstration { @plan.says_haul(@attempt) } else { hands.is_holding }
 
 pub fn visit(number: Int) {
   @tonight = Evening(number)
+  leave_rumor()
+}
+
+pub fn plant_rumor(number: Int, found: Plot) {
+  close_letters()
+  if number != @tonight.number { @tonight = Evening(number) }
+  @afoot = found
+  start_over()
+}
+
+pub fn leave_rumor() {
+  @afoot = none
   start_over()
 }
 
 pub fn start_over() { begin(player_lead, false) }
 
-// Plays the crossing that the courtyard was checked with.
+// Plays the crossing that the courtyard, or the rumor, was checked with.
 pub fn demonstrate() { begin(demonstration_lead, true) }
 
 task take_over {
@@ -52,7 +67,7 @@ task take_over {
 }
 
 fn begin(lead: Int, follows_plan: Bool) {
-  @attempt = @tonight.checked.crossing(lead)
+  @attempt = @afoot?.crossing(lead) else @tonight.checked.crossing(lead)
   @is_demonstration = follows_plan
   @shows_verdict = false
   hands.release_all()
@@ -72,7 +87,7 @@ pub fn close_letters() { @shows_letters = false }
 task finish {
   run while @attempt.has_arrived()
 
-  if not @is_demonstration { remember() }
+  remember()
 
   // The sweethearts get a moment with their notes before the verdict covers them.
   await sleep(1s)
@@ -80,7 +95,17 @@ task finish {
 }
 
 fn remember() {
+  claim if @is_demonstration or @afoot is not none { Album.record never called }
+  claim if @is_demonstration or @afoot is none { Album.plant never called }
+
+  if @is_demonstration { return }
   (number, ended) = (@tonight.number, @attempt)
+  if @afoot is some(afoot) {
+    thimble = afoot.rumor.thimble(ended) else return
+    @saved.change(it => it.plant(number, thimble))
+    return
+  }
+
   (won, scraps) = (hearts.earned(ended, @tonight.checked.bell()), gossip.overheard(ended))
   @saved.change(it => it.record(number, won, scraps))
 }

@@ -2,6 +2,7 @@
 import json
 import test_tabs { BrowserTab, css, open_tab, wait }
 import ./rules/album { Album }
+import ./rules/gossip { Scrap }
 import ./rules/hearts { Hearts }
 
 // Sound would move a test from the simulated browser to Chromium, which is much slower.
@@ -47,6 +48,10 @@ pub fn sneak_across(tab: BrowserTab, rest: Duration = 1.5s) {
 pub fn open_evening(number: Int) -> BrowserTab {
   var saved = Album()
   for earlier in 1..number { saved.record(earlier, Hearts { upper: true }, []) }
+  open_album(saved)
+}
+
+pub fn open_album(saved: Album) -> BrowserTab {
   tab = open_muted()
   tab.store(:local, "album", json.encode(saved))
   tab.reload()
@@ -62,3 +67,32 @@ pub fn leak_one_word(tab: BrowserTab) {
   wait(3s)
   haul(tab, 5s)
 }
+
+// Opens this evening for someone who has both notes' hearts on it, and a word of gossip.
+pub fn open_won_evening(number: Int) -> BrowserTab {
+  var saved = Album()
+  for earlier in 1..number { saved.record(earlier, Hearts { upper: true }, []) }
+  saved.record(number, Hearts { upper: true, lower: true }, [Scrap { text: "on", teller: :bruna }])
+  tab = open_album(saved)
+  tab.click("Earlier evening")
+  wait(1s)
+  tab
+}
+
+pub fn open_rumor(number: Int) -> BrowserTab {
+  tab = open_won_evening(number)
+  tab.click("Plant a rumor")
+  tab
+}
+
+// Presses and releases the rope by turns, at these times from now.
+pub fn take_turns(tab: BrowserTab, turns: [Duration]) {
+  var now = 0s
+  for i, turn in turns {
+    if i % 2 == 0 { wait(turn - now) } else { haul(tab, turn - now) }
+    now = turn
+  }
+}
+
+// In the first courtyard, this lets Signora Bruna read Mira's "stolen", "back?" and "sock."
+pub fn dangle_the_sock(tab: BrowserTab) { take_turns(tab, [3s, 6.5s, 8.5s, 9.6s, 14.5s, 18s]) }

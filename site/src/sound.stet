@@ -62,7 +62,7 @@ task rattle_shutters {
 }
 
 task ring_supper_bell {
-  run while game.attempt.elapsed > game.tonight.checked.bell()
+  run while not game.is_rumor_try and game.attempt.elapsed > game.tonight.checked.bell()
 
   play([-5, 7, 10], 0.0, 2.5)
 }

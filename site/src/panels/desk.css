@@ -1,9 +1,15 @@
 .desk {
   display: grid;
-  grid-template-columns: 1fr 15rem 1fr;
+  grid-template-columns: 1fr var(--controls-width, 15rem) 1fr;
   gap: 0.75rem 1.25rem;
   align-items: start;
 }
+
+/* Once there's a rumor, its button goes beside the rope's. */
+.desk.earned { --controls-width: min(24rem, 50%) }
+
+.controls { display: flex; flex-wrap: wrap; gap: 0.5rem 0.6rem; align-items: center; justify-content: center }
+.rope { flex: 1 1 12rem }
 
 #haul {
   width: 100%;
@@ -20,7 +26,8 @@ kbd { border: 1px solid #fff7; background: none; box-shadow: none; color: inheri
 .clock {
   display: flex;
   justify-content: space-between;
-  margin: 0.5rem 0.75rem 0;
+  flex-basis: 100%;
+  margin: 0 0.75rem;
   font-size: 0.9rem;
   font-variant-numeric: tabular-nums lining-nums;
 }

@@ -2,36 +2,45 @@
 import icons { Icon }
 import ../game
 import ../hands { Handle }
+import ../offers
 import ../rules/crossing { Crossing }
 import ../rules/line { Strand }
 import ../rules/routine
+import ./planting { RumorSwitch }
 
 pub view Desk() {
-  bell = game.tonight.checked.bell()
+  live is_earned = offers.offer(game.tonight.number) is not :unearned
 
-  <div class="desk">
+  <div class="desk" class.earned={@is_earned}>
     <NoteCard attempt={game.attempt} strand={:upper}/>
     <div class="controls">
-      <Handle>
-        <button
-          id="haul"
-          class="primary"
-          class.held={game.is_hauling}
-          on.keydown.enter.prevent={if not event.repeat { hands.hold(:key(event.key)) }}
-        >
-          if game.is_demonstration { "Take my turn" } else { "Hold to haul" }
-          <kbd aria-hidden="true">"Space"</kbd>
-        </button>
-      </Handle>
-      <p class="clock" class.late={game.attempt.elapsed > bell}>
-        <span class="elapsed">"{routine.seconds(game.attempt.elapsed)} s"</span>
-        <span class="bell">
-          <Icon name={icons.bell}/>"Supper bell at {bell / routine.second} s"
-        </span>
-      </p>
+      <div class="rope">
+        <Handle>
+          <button
+            id="haul"
+            class="primary"
+            class.held={game.is_hauling}
+            on.keydown.enter.prevent={if not event.repeat { hands.hold(:key(event.key)) }}
+          >
+            if game.is_demonstration { "Take my turn" } else { "Hold to haul" }
+            <kbd aria-hidden="true">"Space"</kbd>
+          </button>
+        </Handle>
+      </div>
+      <RumorSwitch/>
+      if not game.is_rumor_try { <SupperClock/> }
     </div>
     <NoteCard attempt={game.attempt} strand={:lower}/>
   </div>
+}
+
+view SupperClock() {
+  bell = game.tonight.checked.bell()
+
+  <p class="clock" class.late={game.attempt.elapsed > bell}>
+    <span class="elapsed">"{routine.seconds(game.attempt.elapsed)} s"</span>
+    <span class="bell"><Icon name={icons.bell}/>"Supper bell at {bell / routine.second} s"</span>
+  </p>
 }
 
 pub view NoteCard(attempt: Crossing, strand: Strand) {

@@ -33,6 +33,7 @@ p { display: flex; flex-wrap: wrap; gap: 0.45rem 0.5rem; justify-content: center
   rotate: -2.5deg;
 }
 
+.blank { width: 4.5rem; min-height: calc(1lh + 0.5rem); outline-color: #8a6a3a; background: #fffaf0 }
 .patch:nth-child(2n) { rotate: 2deg }
 .patch:nth-child(3n) { rotate: -0.5deg }
 

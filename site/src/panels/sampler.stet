@@ -2,17 +2,32 @@
 import ../rules/gossip { Scrap }
 
 pub view Sampler(title: Str, scraps: [Scrap]) {
+  <Patchwork title={title} patches={scraps.map(scrap => some(scrap))}/>
+}
+
+// A patch is blank if nobody read its word.
+pub view Patchwork(title: Str, patches: [Scrap?]) {
   <figure class="sampler">
     <figcaption>{title}</figcaption>
     <p>
-      for i, scrap in scraps key i {
-        <span
-          class="patch"
-          style.background-color={scrap.teller.color}
-          style.animation-delay="{200 + i * 90}ms"
-        >
-          {scrap.spoken()}
-        </span>
+      for i, patch in patches key i {
+        delay = 200 + i * 90
+        if patch is some(scrap) {
+          <span
+            class="patch"
+            style.background-color={scrap.teller.color}
+            style.animation-delay="{delay}ms"
+          >
+            {scrap.spoken()}
+          </span>
+        } else {
+          <span
+            class="patch blank"
+            role="img"
+            aria-label="An unread word"
+            style.animation-delay="{delay}ms"
+          ></span>
+        }
       }
     </p>
   </figure>

@@ -20,6 +20,7 @@ h2 { margin: 0; font-size: 1.7rem; font-style: italic }
 .prizes li.won { color: inherit }
 
 .afterword { margin: 0.4rem auto; max-width: 30rem; font-size: 1.15rem; text-wrap: balance }
+.slip { margin: 0 }
 .look { justify-self: center }
 .notes { display: grid; grid-template-columns: repeat(auto-fit, minmax(15rem, 1fr)); gap: 0.7rem }
 

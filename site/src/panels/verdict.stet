@@ -5,13 +5,21 @@ import ../rules/gossip
 import ../rules/hearts { Hearts }
 import ../rules/line { Strand }
 import ../rules/routine
+import ../rules/rumor { Rumor }
 import ./desk { NoteCard }
-import ./sampler { Sampler, Tellers }
+import ./planting { RumorSwitch }
+import ./sampler { Patchwork, Sampler, Tellers }
 
 table headline(upper_is_kept: Bool, lower_is_kept: Bool) -> Str {
   true  | true  => "Nobody saw a thing"
   false | false => "The whole courtyard is talking"
   _     | _     => "One secret kept, one let slip"
+}
+
+table rumor_headline(is_planted: Bool, has_slipped: Bool) -> Str {
+  true  | _     => "The rumor is planted"
+  false | true  => "A secret got out"
+  false | false => "The rumor didn't take"
 }
 
 pub view Verdict() {
@@ -29,7 +37,7 @@ pub view Verdict() {
     </div>
   } else {
     <section class="verdict sheet-of-paper" aria-label="How the evening went">
-      <Secrecy/>
+      if game.rumor is some(told) { <Planting told={told}/> } else { <Secrecy/> }
       <button class="link look" on.click={put_aside()}>"Look at the courtyard"</button>
     </section>
   }
@@ -41,16 +49,38 @@ view Secrecy() {
 
   <h2>{headline(won.upper, won.lower)}</h2>
   <Prizes won={won}/>
-  <div class="notes">
-    for strand in Strand.all { <NoteCard attempt={game.attempt} strand={strand}/> }
-  </div>
+  <Notes/>
   if scraps.is_empty() {
     <p class="afterword">{game.tonight.afterword}</p>
   } else {
     <Sampler title="This evening's gossip" scraps={scraps}/>
     <Tellers scraps={scraps}/>
   }
-  <Choices is_secret={scraps.is_empty()}/>
+  <Choices is_success={scraps.is_empty()}/>
+}
+
+view Planting(told: Rumor) {
+  won = told.thimble(game.attempt)
+  slips = told.slips(game.attempt)
+
+  <h2>{rumor_headline(won is not none, not slips.is_empty())}</h2>
+  <Notes/>
+  <Patchwork title="The rumor" patches={told.patches(game.attempt)}/>
+  for i, slip in slips key i {
+    <p class="slip">
+      <b style.color={slip.teller.color}>{slip.teller.title}</b>
+      " read the secret: "
+      <q>{slip.spoken()}</q>
+    </p>
+  }
+  if won is some(thimble) { <p class="afterword">{thimble.outcome}</p> }
+  <Choices is_success={won is not none}/>
+}
+
+view Notes() {
+  <div class="notes">
+    for strand in Strand.all { <NoteCard attempt={game.attempt} strand={strand}/> }
+  </div>
 }
 
 view Prizes(won: Hearts) {
@@ -81,15 +111,16 @@ view Prize(is_won: Bool, label: Str) {
   </li>
 }
 
-view Choices(is_secret: Bool) {
+view Choices(is_success: Bool) {
   <div class="choices">
-    <button class.primary={not is_secret} autofocus={not is_secret} on.click={game.start_over()}>
+    <button class.primary={not is_success} autofocus={not is_success} on.click={game.start_over()}>
       "Try again"
     </button>
+    <RumorSwitch/>
     if game.can_go_on {
       <button
-        class.primary={is_secret}
-        autofocus={is_secret}
+        class.primary={is_success}
+        autofocus={is_success}
         on.click={game.visit(game.tonight.number + 1)}
       >
         "Next evening"

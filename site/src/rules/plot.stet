@@ -30,7 +30,7 @@ pub fn nudged(turns: [Int], which: Int, ticks: Int) -> List<Int> {
   List.filled_by(turns.size, i => if i == which { turns[i] + ticks } else { turns[i] })
 }
 
-fn plants(courtyard: Courtyard, rumor: Rumor, turns: [Int]) -> Bool {
+pub fn plants(courtyard: Courtyard, rumor: Rumor, turns: [Int]) -> Bool {
   rumor.is_planted_by(safety.rehearse(courtyard, plan_of(turns)))
 }
 

@@ -5,9 +5,16 @@ import ./note { Note }
 import ./routine { Swing, second }
 import ./rumor { Rumor }
 
-// The afterword is told when both notes arrive unseen. `rumor_turns` are the times to press, release
-// and press again that plant the rumor.
-pub data Chapter { title: Text, hint: Text, afterword: Text, rumor: Rumor, rumor_turns: List<Duration>, courtyard: Courtyard }
+// The afterword is told when both notes arrive unseen. `rumor_turns` are the times to press,
+// release and press again that plant the rumor.
+pub data Chapter {
+  title: Text,
+  hint: Text,
+  afterword: Text,
+  rumor: Rumor,
+  rumor_turns: List<Duration>,
+  courtyard: Courtyard,
+}
 
 pub const chapters: List<Chapter> = [
   sock,
