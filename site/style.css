@@ -13,6 +13,7 @@
   --ink: #3a2433;
   --thread: #b8324f;
   --lamp: #ffdf80;
+  --leaf: #17794a;
   background: var(--night);
 }
 
@@ -31,3 +32,7 @@ body {
 .heart { display: inline-flex; color: #a58c9b }
 .heart.won { color: #e0456a }
 .heart.won svg { fill: currentColor }
+
+/* A rumor's words are ringed and its secrets are blacked out, as they are in the picture. */
+.word.rumor { padding: 0 0.35em; border: 2px solid var(--leaf); border-radius: 1em; background: #fff; color: var(--ink) }
+.word.secret { padding: 0 0.25em; border: 2px solid #000; background: #000; color: #fff }

@@ -55,13 +55,17 @@ view Page() {
       } else if game.is_demonstration {
         "Here is one safe way across. Press at any time to take your own turn."
       } else if game.is_rumor_try {
-        "Let the neighbors read every word of the rumor, but no secret."
+        "Let the neighbors read each ringed word, but no blacked-out secret."
       } else {
         {game.tonight.hint}
       }
     </p>
     <div class="play">
-      <div class="picture"><Handle><Stage attempt={game.attempt}/></Handle></div>
+      <div class="picture">
+        <Handle>
+          <Stage attempt={game.attempt} told={game.rumor} is_caught={game.is_caught}/>
+        </Handle>
+      </div>
       if game.shows_verdict { <Verdict/> } else { <Desk/> }
     </div>
     if game.shows_letters { <Letters/> }

@@ -138,3 +138,22 @@ test "a sideways phone shows the clock and the bell along with the whole picture
   expect_whole_picture(tab, height)
   for part in [".elapsed", ".bell"] { expect_beside_picture(tab, css(part), width, height) }
 }
+
+test "the offer, and then the longest rumor and its secret, fit the screen with the whole picture" {
+  set_time_limit(3m)
+  tab = player.open_won_evening(3)
+  for (width, height) in [
+    (360, 700), (568, 320), (667, 375), (844, 390), (768, 1000), (1366, 650),
+  ] {
+    tab.resize(width, height)
+    for target in ["Plant a rumor", css(".clock")] {
+      expect_beside_picture(tab, target, width, height)
+    }
+
+    tab.click("Plant a rumor")
+    expect_whole_picture(tab, height)
+    expect_beside_picture(tab, css(".tally"), width, height)
+    expect not tab.overflows_horizontally(css("html"))
+    tab.click("Leave the rumor")
+  }
+}

@@ -32,6 +32,9 @@ var afoot: Plot? = none
 pub live rumor = @afoot?.rumor
 pub live is_rumor_try = @afoot is not none
 
+// Something has been read that the sweethearts meant to hide.
+pub live is_caught = (@rumor?.slips(@attempt).size else @attempt.glimpses.size) > 0
+
 pub live hearts_won = hearts.earned(@attempt, @tonight.checked.bell())
 pub live can_go_on = @tonight.number < @memories.latest()
 

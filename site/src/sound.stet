@@ -13,6 +13,7 @@ const waltz = [
 const arrival = [12, 16, 19, 24]
 const scandal = [7, 6, 5, 4]
 const gasp = [15, 21]
+const wink = [24, 28]
 const knock = [-15, -15, -15]
 
 live muted = storage.slot("muted", false)
@@ -46,7 +47,8 @@ task turn_music_box {
 task gasp_at_words {
   restart on @words_read
 
-  if @words_read > 0 { play(gasp, 0.06, 0.15) }
+  latest = game.attempt.glimpses.last() else return
+  play(if game.rumor?.role(latest.word.text) == :rumor { wink } else { gasp }, 0.06, 0.15)
 }
 
 // Several shutters can stir at once. The last to begin has the longest to go before it opens.
@@ -70,7 +72,8 @@ task ring_supper_bell {
 task greet_notes {
   run while game.attempt.has_arrived()
 
-  play(if @words_read == 0 { arrival } else { scandal }, 0.14, 1.0)
+  is_won = game.rumor?.is_planted_by(game.attempt) else (@words_read == 0)
+  play(if is_won { arrival } else { scandal }, 0.14, 1.0)
 }
 
 // `gap` and `length` are in seconds.

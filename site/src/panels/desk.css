@@ -6,7 +6,7 @@
 }
 
 /* Once there's a rumor, its button goes beside the rope's. */
-.desk.earned { --controls-width: min(24rem, 50%) }
+.desk.has-switch { --controls-width: min(26rem, 50%) }
 
 .controls { display: flex; flex-wrap: wrap; gap: 0.5rem 0.6rem; align-items: center; justify-content: center }
 .rope { flex: 1 1 12rem }
@@ -68,6 +68,9 @@ mark { padding: 0; background: var(--lamp); color: #a3102f; text-decoration: und
   .controls { order: 1 }
   #haul { height: 4.2rem }
 }
+
+/* Where the controls are stacked, this goes last, away from the thumb that's hauling. */
+@media (max-width: 44rem), (max-height: 32rem) { .rumor-switch { order: 1 } }
 
 /* On a sideways phone the controls go beside the picture, in the grid that app.css lays out. */
 @media (max-height: 32rem) and (orientation: landscape) {

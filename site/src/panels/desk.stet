@@ -7,11 +7,12 @@ import ../rules/crossing { Crossing }
 import ../rules/line { Strand }
 import ../rules/routine
 import ./planting { RumorSwitch }
+import ./tally { Tally }
 
 pub view Desk() {
-  live is_earned = offers.offer(game.tonight.number) is not :unearned
+  live has_switch = game.is_rumor_try or offers.offer(game.tonight.number) is not :unearned
 
-  <div class="desk" class.earned={@is_earned}>
+  <div class="desk" class.has-switch={@has_switch}>
     <NoteCard attempt={game.attempt} strand={:upper}/>
     <div class="controls">
       <div class="rope">
@@ -27,8 +28,12 @@ pub view Desk() {
           </button>
         </Handle>
       </div>
-      <RumorSwitch/>
-      if not game.is_rumor_try { <SupperClock/> }
+      if @has_switch { <div class="rumor-switch"><RumorSwitch/></div> }
+      if game.rumor is some(told) {
+        <Tally told={told} attempt={game.attempt}/>
+      } else {
+        <SupperClock/>
+      }
     </div>
     <NoteCard attempt={game.attempt} strand={:lower}/>
   </div>
@@ -55,7 +60,10 @@ pub view NoteCard(attempt: Crossing, strand: Strand) {
     </figcaption>
     <p>
       for i, word in attempt.courtyard.note(strand).words key i {
-        if attempt.was_read(strand, word) { <mark>{word.text}</mark> } else { {word.text} }
+        role = game.rumor?.role(word.text) else :plain
+        <span class="word {role.name}">
+          if attempt.was_read(strand, word) { <mark>{word.text}</mark> } else { {word.text} }
+        </span>
         " "
       }
     </p>

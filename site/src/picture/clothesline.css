@@ -11,3 +11,9 @@ text {
 }
 
 text.read { fill: #d0103a; font-weight: bold }
+
+.marking.rumor { fill: #fff; stroke: var(--leaf); stroke-width: 2 }
+.marking.rumor.read { fill: var(--leaf) }
+.marking.secret { fill: #000 }
+.marking.secret.read { fill: #d0103a }
+text.is-secret, text.is-rumor.read { fill: #fff }

@@ -1,7 +1,8 @@
 // The loop of rope, its pulleys and the two notes.
 import ../rules/crossing { Crossing }
 import ../rules/line { Hauled, Strand }
-import ../rules/note
+import ../rules/note { Word }
+import ../rules/rumor { Role, Rumor }
 
 const left_axle = 84
 const right_axle = 1116
@@ -51,13 +52,17 @@ pub view Paper(attempt: Crossing, strand: Strand) {
   </g>
 }
 
-pub view Writing(attempt: Crossing, strand: Strand) {
+pub view Writing(attempt: Crossing, strand: Strand, told: Rumor?) {
   peg = strand.peg(attempt.hauled)
 
   <g class="writing {strand.name}" transform="translate({peg.x} {peg.y})">
     for i, word in attempt.courtyard.note(strand).words key i {
+      role = told?.role(word.text) else :plain
+      is_read = attempt.was_read(strand, word)
+      if role != :plain { <Marking word={word} role={role} is_read={is_read}/> }
       <text
-        class.read={attempt.was_read(strand, word)}
+        class="is-{role.name}"
+        class.read={is_read}
         x={word.middle.x}
         y={word.middle.y}
         textLength={word.width}
@@ -67,4 +72,17 @@ pub view Writing(attempt: Crossing, strand: Strand) {
       </text>
     }
   </g>
+}
+
+// A ring round a rumor's word, or a bar behind a secret.
+view Marking(word: Word, role: Role, is_read: Bool) {
+  <rect
+    class="marking {role.name}"
+    class.read={is_read}
+    x={word.middle.x - word.width / 2 - 2}
+    y={word.middle.y - 7}
+    width={word.width + 4}
+    height="15"
+    rx={if role == :rumor { 7 } else { 0 }}
+  />
 }

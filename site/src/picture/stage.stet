@@ -2,6 +2,7 @@
 import ../rules/building { Floor }
 import ../rules/crossing { Crossing }
 import ../rules/line { Strand }
+import ../rules/rumor { Rumor }
 import ./clothesline { Paper, Rope, Writing }
 import ./laundry { Washing }
 import ./scenery { Scenery }
@@ -11,7 +12,7 @@ import ./windows { Beam, Lamplight, Windows }
 
 const view_box = "-60 -20 1320 740"
 
-pub view Stage(attempt: Crossing) {
+pub view Stage(attempt: Crossing, told: Rumor?, is_caught: Bool) {
   live neighbors = attempt.courtyard.neighbors
   live cloths = attempt.courtyard.sheets.map(sheet => sheet.cloth_at(attempt.phase))
 
@@ -23,17 +24,18 @@ pub view Stage(attempt: Crossing) {
       </defs>
       <Windows neighbors={@neighbors} phase={attempt.phase}/>
       <Rope hauled={attempt.hauled}/>
-      <Sweethearts hauled={attempt.hauled} is_caught={not attempt.glimpses.is_empty()}/>
+      <Sweethearts hauled={attempt.hauled} is_caught={is_caught}/>
       for strand in Strand.all { <Paper attempt={attempt} strand={strand}/> }
       for neighbor in @neighbors key neighbor.who {
         <Beam neighbor={neighbor} cloths={@cloths} phase={attempt.phase}/>
       }
       <Giveaways attempt={attempt}/>
-      for strand in Strand.all { <Writing attempt={attempt} strand={strand}/> }
+      for strand in Strand.all { <Writing attempt={attempt} strand={strand} told={told}/> }
       <Washing cloths={@cloths}/>
       <Whispers attempt={attempt}/>
-      for strand in Strand.all if attempt.has_arrived() and attempt.is_unseen(strand) {
-        <Flutter from={strand.peg(attempt.hauled)}/>
+      for strand in Strand.all if attempt.has_arrived() {
+        is_won = told?.is_planted_by(attempt) else attempt.is_unseen(strand)
+        if is_won { <Flutter from={strand.peg(attempt.hauled)}/> }
       }
     </svg>
   </div>
