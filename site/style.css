@@ -32,6 +32,7 @@ body {
 .heart { display: inline-flex; color: #a58c9b }
 .heart.won { color: #e0456a }
 .heart.won svg { fill: currentColor }
+.thimbles { display: flex; gap: 0.4rem; align-items: center; justify-content: center; margin: 0 }
 
 /* A rumor's words are ringed and its secrets are blacked out, as they are in the picture. */
 .word.rumor { padding: 0 0.35em; border: 2px solid var(--leaf); border-radius: 1em; background: #fff; color: var(--ink) }

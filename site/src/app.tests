@@ -157,3 +157,20 @@ test "the offer, and then the longest rumor and its secret, fit the screen with 
     tab.click("Leave the rumor")
   }
 }
+
+test "a thimble beside the longest title doesn't push the picture off a phone" {
+  set_time_limit(3m)
+  var saved = Album()
+  for number in 1..=5 {
+    saved.record(number, hearts.Hearts { upper: true, lower: number == 5 }, [])
+  }
+
+  saved.plant(5, rumor.Thimble { patches: [], outcome: "" })
+  tab = player.open_album(saved)
+  tab.click("Earlier evening")
+  for (width, height) in [(320, 568), (568, 320), (667, 375), (844, 390)] {
+    tab.resize(width, height)
+    expect_whole_picture(tab, height)
+    expect_beside_picture(tab, css(".thimble"), width, height)
+  }
+}

@@ -14,8 +14,16 @@ pub fn offer(number: Int) -> Offer {
   @checked.get(number) else :checking
 }
 
-// Tonight's comes first. The story's are got ready before anyone asks for them.
-live wanted = [game.tonight.number] + List.filled_by(story.chapters.size, i => i + 1)
+// The evenings whose entries in Letters are on the screen.
+var in_view = Set<Int>()
+
+pub fn set_in_view(number: Int, is_in_view: Bool) {
+  if is_in_view { @in_view.add(number) } else { @in_view.swap_remove(number) }
+}
+
+// The story's few rumors are got ready in advance, and the rest only once they're asked for.
+live last_wanted = if game.shows_letters { game.memories.latest() } else { story.chapters.size }
+live wanted = [game.tonight.number] + List.filled_by(@last_wanted, i => i + 1).sorted_by(number => not @in_view.has(number))
 live next = @wanted.first_where(number => offer(number) is :checking)
 
 task check_rumors {

@@ -73,8 +73,10 @@ class Tab:
         self.call("Animation.setPlaybackRate", playbackRate=0)
         self.run("do { await next_frame(0) } while (!document.querySelector('.stage'))")
 
-    def open_evening(self, number):
-        album = {"evenings": [[earlier, {"hearts": {"upper": True}}] for earlier in range(1, number)]}
+    def open_evening(self, number, hearts=("upper",)):
+        """Opens the game for someone who has won these hearts on every earlier evening."""
+        memory = {"hearts": dict.fromkeys(hearts, True)}
+        album = {"evenings": [[earlier, memory] for earlier in range(1, number)]}
         self.load()
         self.run(f"localStorage.setItem('album', JSON.stringify({json.dumps(album)}))")
         self.load()

@@ -1,9 +1,12 @@
 // The correspondence so far, with what the courtyard made of it.
+import browser
 import icons { Icon }
 import widgets/dialog
 import ../game
+import ../offers
 import ../rules/correspondence { Exchange }
-import ./masthead { HeartRow }
+import ./masthead { ThimbleIcon, Winnings }
+import ./planting { RumorOffer }
 import ./sampler { Sampler }
 
 pub view Letters() {
@@ -22,6 +25,10 @@ pub view Letters() {
     </div>
     if @exchanges.is_empty() {
       <p class="aside">"Nothing yet. Each note that arrives unseen is kept here."</p>
+    } else {
+      <p class="thimbles">
+        <ThimbleIcon/>{game.memories.thimble_count().with_noun("thimble", "thimbles")}
+      </p>
     }
     for exchange in @exchanges { <EveningPost exchange={exchange}/> }
   </dialog.Dialog>
@@ -31,7 +38,7 @@ view EveningPost(exchange: Exchange) {
   <div class="exchange">
     <div class="heading">
       <h3>"{exchange.number}. {exchange.title}"</h3>
-      <HeartRow won={exchange.memory.hearts}/>
+      <Winnings memory={exchange.memory}/>
       <button
         class="small"
         aria-label="Replay evening {exchange.number}"
@@ -58,5 +65,28 @@ view EveningPost(exchange: Exchange) {
     if not exchange.memory.gossip.is_empty() {
       <Sampler title="The courtyard's version" scraps={exchange.memory.gossip}/>
     }
+    if exchange.memory.thimble is some(thimble) {
+      <div class="planted">
+        <Sampler title="The rumor they planted" scraps={thimble.patches}/>
+        <p class="outcome">{thimble.outcome}</p>
+      </div>
+    }
+    if exchange.memory.hearts.keeps_both() { <Invitation number={exchange.number}/> }
+  </div>
+}
+
+// A long correspondence has many rumors to check, so those that are scrolled to go first.
+view Invitation(number: Int) {
+  live is_waiting = offers.offer(number) is :checking
+
+  fn watch(element: HTMLElement) {
+    IntersectionObserver(entries => {
+      for entry in entries { offers.set_in_view(number, entry.is_intersecting) }
+    }).observe(element)
+  }
+
+  <div class="invitation">
+    if @is_waiting { <span on.mount={watch(element)}></span> }
+    <RumorOffer number={number}/>
   </div>
 }

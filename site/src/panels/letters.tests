@@ -1,5 +1,7 @@
 import test_tabs { css, wait }
 import ../player { haul, open_evening, open_game, pegs, sneak_across }
+import ../rules/album { Album }
+import ../rules/hearts { Hearts }
 
 with test_tabs
 
@@ -90,4 +92,46 @@ test "the afterword comes once both letters are in" {
   expect tab.texts(css(".letters .afterword")) == [
     "The sock spends the night on Mira's windowsill. Teo goes about with one cold foot, beaming.",
   ]
+}
+
+test "a planted rumor outlasts a reload, with its thimble, its patches and its line" {
+  tab = player.open_rumor(1)
+  expect tab.count(css(".thimble")) == 0
+  player.dangle_the_sock(tab)
+  tab.reload()
+  expect tab.count(css(".picker .thimble")) == 0
+  tab.click("Earlier evening")
+  expect tab.count(css(".picker .thimble")) == 1 and tab.count(css(".picker .won")) == 2
+  expect tab.is_visible("Supper bell at 10 s")
+
+  tab.click("Letters")
+  expect tab.texts(css(".thimbles")) == ["1 thimble"] and tab.count(css(".exchange .thimble")) == 1
+  expect tab.texts(css(".exchange > .sampler .patch")) == ["on"]
+  expect tab.texts(css(".planted .patch")) == ["stolen", "sock"]
+  expect tab.has_text(css(".planted .outcome"), "the Sock Thief")
+}
+
+test "only an entry with both letters offers its rumor, which is played on that evening" {
+  tab = player.open_won_evening(2)
+  tab.click("Later evening")
+  tab.click("Letters")
+  expect tab.texts(css(".thimbles")) == ["0 thimbles"]
+  tab.click("Plant a rumor")
+  expect tab.is_visible("Evening 2: The Ransom") and tab.count(css("dialog")) == 0
+  expect tab.texts(css(".tally .word")) == ["singing", "figs", "ransom"]
+}
+
+test "an invented evening's entry offers its rumor without a visit" {
+  set_time_limit(2m)
+  var saved = Album()
+  for number in 1..=10 {
+    saved.record(number, Hearts { upper: true, lower: number == 10 }, [])
+  }
+
+  tab = player.open_album(saved)
+  tab.click("Letters")
+  wait(100ms)
+  tab.click("Plant a rumor")
+  expect tab.is_visible("Evening 10: The Bicycle")
+  expect tab.texts(css(".tally .word")) == ["haunted", "bicycle", "lend"]
 }

@@ -7,6 +7,7 @@ import ../rules/line { Strand }
 import ../rules/routine
 import ../rules/rumor { Rumor }
 import ./desk { NoteCard }
+import ./masthead { ThimbleIcon }
 import ./planting { RumorSwitch }
 import ./sampler { Patchwork, Sampler, Tellers }
 
@@ -64,6 +65,7 @@ view Planting(told: Rumor) {
   slips = told.slips(game.attempt)
 
   <h2>{rumor_headline(won is not none, not slips.is_empty())}</h2>
+  if won is not none { <p class="thimbles"><ThimbleIcon/>"This evening's thimble is yours"</p> }
   <Notes/>
   <Patchwork title="The rumor" patches={told.patches(game.attempt)}/>
   for i, slip in slips key i {
