@@ -26,14 +26,17 @@ live last_wanted = if game.shows_letters { game.memories.latest() } else { story
 live wanted = [game.tonight.number] + List.filled_by(@last_wanted, i => i + 1).sorted_by(number => not @in_view.has(number))
 live next = @wanted.first_where(number => offer(number) is :checking)
 
+// A check is never cut short. A worker that's stopped runs on for a while, so flicking through the
+// evenings would pile them up.
 task check_rumors {
-  restart on @next
+  run while @next is not none
 
-  number = @next else return
-  found = await worker.run(() => check(number))
+  while @next is some(number) {
+    found = await worker.run(() => check(number))
 
-  // If the worker's script can't be loaded, a pause is better than no rumor.
-  @checked[number] = found else check(number)
+    // If the worker's script can't be loaded, a pause is better than no rumor.
+    @checked[number] = found else check(number)
+  }
 }
 
 fn check(number: Int) -> Offer {

@@ -9,6 +9,7 @@ h2 { font-size: 1.5rem; font-style: italic }
 .lower { justify-self: end; rotate: 1deg }
 .letter { background: var(--paper); box-shadow: 0 2px 5px #0003; font-size: 1.1rem }
 .gap { border: 1px dashed #bfa697 }
+.thimbles { margin-bottom: 0.7rem }
 .planted { display: grid; gap: 0.6rem }
 .invitation { display: flex; align-items: center; justify-content: center; min-height: 2.25rem }
 .afterword, .outcome { margin: 0; text-align: center; text-wrap: balance }
