@@ -28,6 +28,16 @@ claim before Album.plant(_, _, won) {
   any Rumor.thimble(_, _) returned judged { judged == won }
 }
 
+// Only a person's own ordinary try is recorded, and only their own rumor try plants.
+claim never uses Album.record except [game.save_hearts]
+claim before game.save_hearts() { game.rumor is none and not game.is_demonstration }
+
+claim never uses Album.plant except [game.save_thimble]
+
+claim before game.save_thimble(won) {
+  game.rumor?.thimble(game.attempt) == won and not game.is_demonstration
+}
+
 fn press(event: KeyEvent) {
   // A key that's still down from the last haul mustn't press a button or begin the next one.
   if event.repeat and event.key is " " | "Enter" {

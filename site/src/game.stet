@@ -8,6 +8,7 @@ import ./rules/gossip
 import ./rules/hearts
 import ./rules/plot { Plot }
 import ./rules/routine
+import ./rules/rumor { Thimble }
 
 const tick_ms = 1000.0 / F64(routine.second)
 
@@ -90,7 +91,7 @@ pub fn close_letters() { @shows_letters = false }
 task finish {
   run while @attempt.has_arrived()
 
-  remember()
+  if not @is_demonstration { remember() }
 
   // The sweethearts get a moment with their notes before the verdict covers them.
   await sleep(1s)
@@ -98,19 +99,22 @@ task finish {
 }
 
 fn remember() {
-  claim if @is_demonstration or @afoot is not none { Album.record never called }
-  claim if @is_demonstration or @afoot is none { Album.plant never called }
-
-  if @is_demonstration { return }
-  (number, ended) = (@tonight.number, @attempt)
-  if @afoot is some(afoot) {
-    thimble = afoot.rumor.thimble(ended) else return
-    @saved.change(it => it.plant(number, thimble))
-    return
+  if @rumor is none {
+    save_hearts()
+  } else if @rumor?.thimble(@attempt) is some(won) {
+    save_thimble(won)
   }
+}
 
+pub fn save_hearts() {
+  (number, ended) = (@tonight.number, @attempt)
   (won, scraps) = (hearts.earned(ended, @tonight.checked.bell()), gossip.overheard(ended))
   @saved.change(it => it.record(number, won, scraps))
+}
+
+pub fn save_thimble(won: Thimble) {
+  number = @tonight.number
+  @saved.change(it => it.plant(number, won))
 }
 
 task keep_time {

@@ -23,7 +23,10 @@ pub fn set_in_view(number: Int, is_in_view: Bool) {
 
 // The story's few rumors are got ready in advance, and the rest only once they're asked for.
 live last_wanted = if game.shows_letters { game.memories.latest() } else { story.chapters.size }
-live wanted = [game.tonight.number] + List.filled_by(@last_wanted, i => i + 1).sorted_by(number => not @in_view.has(number))
+
+live wanted = [game.tonight.number]
+  + List.filled_by(@last_wanted, i => i + 1).sorted_by(number => not @in_view.has(number))
+
 live next = @wanted.first_where(number => offer(number) is :checking)
 
 // A check is never cut short. A worker that's stopped runs on for a while, so flicking through the

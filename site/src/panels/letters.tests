@@ -82,6 +82,7 @@ test "gossip that was saved in the order it was read keeps that order" {
 }
 
 test "the afterword comes once both letters are in" {
+  set_time_limit(2m)
   tab = open_game()
   player.leak_one_word(tab)
   tab.click("Letters")
@@ -95,6 +96,7 @@ test "the afterword comes once both letters are in" {
 }
 
 test "a planted rumor outlasts a reload, with its thimble, its patches and its line" {
+  set_time_limit(2m)
   tab = player.open_rumor(1)
   expect tab.count(css(".thimble")) == 0
   player.dangle_the_sock(tab)

@@ -72,7 +72,9 @@ pub view Winnings(memory: Memory) {
     }
   </span>
   if memory.thimble is not none {
-    <span class="thimble" role="img" aria-label="Thimble won" title="Thimble won"><ThimbleIcon/></span>
+    <span class="thimble" role="img" aria-label="Thimble won" title="Thimble won">
+      <ThimbleIcon/>
+    </span>
   }
 }
 

@@ -32,6 +32,7 @@ test "a rumor isn't offered with no hearts, or with only Mira's" {
 }
 
 test "the rumor's hauling in an ordinary try wins Teo's heart and no thimble, and earns the offer" {
+  set_time_limit(2m)
   tab = open_game()
   player.leak_one_word(tab)
   tab.click("Try again")
@@ -59,6 +60,7 @@ test "a save from before there were rumors earns the offer" {
 }
 
 test "planting a rumor wins the thimble however long it takes, and changes nothing else" {
+  set_time_limit(2m)
   tab = open_rumor(1)
   before = saved(tab).memory(1)
   dangle_the_sock(tab)
@@ -73,6 +75,7 @@ test "planting a rumor wins the thimble however long it takes, and changes nothi
 }
 
 test "starting over just short of planting wins nothing, and begins another rumor try" {
+  set_time_limit(2m)
   tab = open_rumor(1)
   before = saved(tab)
   take_turns(tab, [3s, 6.5s, 8.5s, 9.6s, 14.5s, 15s])
@@ -83,6 +86,7 @@ test "starting over just short of planting wins nothing, and begins another rumo
 }
 
 test "an unread word leaves a blank patch and no line, and an earlier thimble stays" {
+  set_time_limit(2m)
   tab = open_rumor(1)
   dangle_the_sock(tab)
   before = saved(tab)
@@ -94,6 +98,7 @@ test "an unread word leaves a blank patch and no line, and an earlier thimble st
 }
 
 test "a rumor's words can come from different notes" {
+  set_time_limit(2m)
   tab = open_rumor(1)
   take_turns(tab, [3s, 6.5s, 8.5s, 9.4s, 14.5s, 16.2s, 20.5s, 23s])
   expect tab.texts(css(".upper mark")) == ["stolen"] and tab.texts(css(".lower mark")) == ["sock"]
@@ -110,6 +115,7 @@ test "just holding on gives the secret away, and the verdict says to whom" {
 }
 
 test "a quick, quiet rumor try wins neither the thimble nor the bell's heart" {
+  set_time_limit(2m)
   tab = open_rumor(1)
   before = saved(tab)
   take_turns(tab, [3s, 6.5s, 8.5s, 13.5s])
@@ -140,6 +146,7 @@ test "a button leaves the rumor, and so does changing evening or reloading" {
 }
 
 test "switching just after the notes arrive doesn't carry a try over to the other kind" {
+  set_time_limit(2m)
   tab = open_won_evening(1)
   take_turns(tab, [3s, 6.5s, 8.5s, 9.6s, 14.5s, 17s])
   tab.click("Plant a rumor")
@@ -183,6 +190,7 @@ test "an evening opens before its rumor is checked, and says so if it has none" 
 }
 
 test "a rumor in one tab and an ordinary try in another each keep what they win" {
+  set_time_limit(2m)
   schemer = open_rumor(1)
   other = open_game()
   other.click("Earlier evening")

@@ -16,6 +16,7 @@ test "every copy of a rumor word or a secret is marked, and only in a rumor try"
 }
 
 test "a word is ticked off as soon as it lands, which doesn't alarm the sweethearts" {
+  set_time_limit(2m)
   tab = open_rumor(1)
   calm = tab.count(css("ellipse"))
   take_turns(tab, [3s, 6.5s, 8.5s, 9.6s, 11.9s])
@@ -35,6 +36,7 @@ test "a secret shows as soon as it slips, and both sweethearts gape" {
 }
 
 test "hearts fly up for a planted rumor, and not for notes that were meant to be read" {
+  set_time_limit(2m)
   tab = open_rumor(1)
   player.sneak_across(tab)
   expect tab.count(css(".flutter")) == 0

@@ -65,7 +65,9 @@ view Planting(told: Rumor) {
   slips = told.slips(game.attempt)
 
   <h2>{rumor_headline(won is not none, not slips.is_empty())}</h2>
-  if won is not none { <p class="thimbles"><ThimbleIcon/>"This evening's thimble is yours"</p> }
+  if won is not none {
+    <p class="thimbles"><ThimbleIcon/>"This evening's thimble is yours"</p>
+  }
   <Notes/>
   <Patchwork title="The rumor" patches={told.patches(game.attempt)}/>
   for i, slip in slips key i {

@@ -30,7 +30,9 @@ pub view Stage(attempt: Crossing, told: Rumor?, is_caught: Bool) {
         <Beam neighbor={neighbor} cloths={@cloths} phase={attempt.phase}/>
       }
       <Giveaways attempt={attempt}/>
-      for strand in Strand.all { <Writing attempt={attempt} strand={strand} told={told}/> }
+      for strand in Strand.all {
+        <Writing attempt={attempt} strand={strand} told={told}/>
+      }
       <Washing cloths={@cloths}/>
       <Whispers attempt={attempt}/>
       for strand in Strand.all if attempt.has_arrived() {

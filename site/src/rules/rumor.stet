@@ -59,6 +59,12 @@ pub fn Rumor.patches(self, crossing: Crossing) -> List<Scrap?> {
 
 // Each copy of a secret that has been read, with its reader.
 pub fn Rumor.slips(self, crossing: Crossing) -> List<Scrap> {
+  claim every scrap in result {
+    is_among(scrap.text, @secrets) and any glimpse in crossing.glimpses {
+      glimpse.word.text == scrap.text and glimpse.reader.who == scrap.teller
+    }
+  }
+
   gossip.overheard(crossing).filter(scrap => is_among(scrap.text, @secrets))
 }
 
