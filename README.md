@@ -39,11 +39,13 @@ picture.
 ## Planting a rumor
 
 - An evening's **rumor** is two or three different words from its notes, and one or two other words
-  are **secret**. Words match by spelling, in either note, ignoring capitals and closing punctuation.
-  An invented evening's rumor is an adjective and a noun.
+  are **secret**. Words match by spelling, in either note, ignoring capitals and closing
+  punctuation. An invented evening's rumor is an adjective and a noun, from different notes if it
+  can be.
 - Once both notes have their hearts, the evening, its verdict and its entry in Letters offer **Plant
-  a rumor**. A rumor try has no bell, and every copy of a rumor word or a secret is marked. R and Try
-  again stay with the rumor. A button leaves it, and so does changing evening or reloading.
+  a rumor**. A rumor try has no bell, and every copy of a rumor word or a secret is marked, with a
+  ring or a black bar. R and Try again stay with the rumor. A button leaves it, and so does changing
+  evening or reloading.
 - The rumor is planted exactly if, in one rumor try, the notes arrive with every rumor word read and
   no secret read. Other words don't matter.
 - The verdict stitches the rumor in its own order, each patch in its first reader's color, and blank
@@ -54,16 +56,19 @@ picture.
 - A rumor is offered only with a checked crossing that plants it, which Show me plays. It still does
   if any one press or release comes 0.1 s early or late, and just holding on plants it from at most
   one start in ten. All nine story evenings have a rumor, and so do most invented ones. One that has
-  none says so.
+  none says so, once both its notes have their hearts.
+- That check takes about a second, in the background, and the page says "Thinking up a rumor…" until
+  it's done. Tonight's goes first, and then those that you've scrolled to in Letters.
+- If the save is lost during a rumor try, planting saves nothing.
 
 ## The rules that it keeps
 
-The proofs are about the code in site/src/rules, apart from two claims about the whole page in
+The proofs are about the code in site/src/rules, apart from a few about the whole page in
 app.stet. They say nothing of a call that panics, or of what's drawn.
 
 **The two strands always move equal distances in opposite directions.**
-- Proved: that's so of both pegs and of every word, and a tick moves the line only while it's hauled,
-  at a steady pace.
+- Proved: that's so of both pegs and of every word, and a tick moves the line only while it's
+  hauled, at a steady pace.
 - Only tested: that the page hauls only while you hold.
 
 **A note is read only through an open shutter with a clear view.**
@@ -78,11 +83,11 @@ app.stet. They say nothing of a call that panics, or of what's drawn.
   sheet hides nothing that it doesn't cover, and that the widest word goes first.
 
 **Gossip uses only words actually seen.**
-- Proved: the gossip has each glimpsed word once, in order, told by the neighbor who read it. A
+- Proved: the gossip has each glimpsed word once, in the order written, told by its reader. A
   teller's share is all of their words and no others, and a spoken word loses only its closing
   punctuation mark. If a note is unseen, all the gossip comes from the other one. The album keeps
   the gossip of an evening's latest try that caused any.
-- Only tested: showing it, and keeping it in the browser.
+- Only tested: the order of a teller's share, showing the gossip, and keeping it in the browser.
 
 **Every courtyard is checked for a safe crossing.** A search proposes a crossing, which is rehearsed
 with the game's own rules. That's checked at run time, each time an evening is opened.
@@ -103,25 +108,56 @@ with the game's own rules. That's checked at run time, each time an evening is o
   those hearts and takes none away, and the latest evening that's open is the first without one.
 - Proved: the correspondence lists each evening that's been reached and played, once and in order.
   It has a letter exactly if that note has won its heart, and the letter is that evening's note.
-- Only tested: that the page records a try when it arrives, under its own evening and bell, and
-  never a demonstration; joining a note's words into a letter; and the count on the Letters button.
-- Checked by the compiler: other modules can change an album's evenings only by recording a try.
+  It has an afterword exactly if it has both letters.
+- Only tested: that the page records a try when it arrives, under its own evening and bell; joining
+  a note's words into a letter; which afterword is shown; and the count on the Letters button.
+- Checked by the compiler: other modules can change an album's evenings only by recording a try or
+  planting a rumor.
 - Not checked: that nothing replaces the whole album. A save that's edited by hand can have any
-  hearts and any gossip.
+  hearts, gossip and thimbles.
 
-**The picture shows what the rules use.** This is only tested. At three moments on each of evenings 1
-to 11, every window, dial, beam, sheet and word is read back from the page and compared with the
-rules. Chromium measures the shutters, sheets and words of evenings 8 and 9. It also checks that
-each try begins with the whole picture on the screen, in five sizes of window. Through a round of
+**A thimble is won only by a rumor try that arrives with every rumor word read, and no secret.**
+- Proved: the rules give a thimble exactly then. The page saves one only in a rumor try that isn't
+  Show me, and it's the one that the rules gave that try. No later try changes it.
+- Proved: no patch has a word that nobody read. There's one for each of the rumor's words, in its
+  order. It's blank exactly if no copy was read, and otherwise belongs to the first reader.
+- Only tested: which words count as copies; that the page does save a thimble on arrival, under its
+  own evening; that every reader of a secret is named; and the count of thimbles.
+
+**A rumor try never changes hearts, letters, ordinary gossip or which evenings are open.**
+- Proved: the page records hearts and gossip only in an ordinary try that isn't Show me, and
+  planting changes nothing in the album but that evening's thimble.
+- Only tested: that a try stays ordinary, or stays a rumor try, from its start to its end.
+
+**Every rumor on offer has been checked for a crossing that plants it.** A story evening's crossing
+is written by hand, and a search proposes an invented one's. Each is checked at run time, with the
+game's own rules.
+- Proved: a rumor passes only if rehearsing its crossing wins the thimble, in that evening's own
+  courtyard. It must also have passed with each press or release moved by every tick up to 0.1 s,
+  and holding on must plant it from at most 72 of a round's 720 ticks.
+- Checked by the compiler: only a rumor that has passed can be offered or played.
+- Only tested: turning presses and releases into hauls, which a plain model repeats for evenings 1
+  to 29; that those evenings do have a rumor; that it's offered just when both notes have their
+  hearts, on its own evening; and that Show me follows its crossing.
+- Measured once: 480 of the first 500 invented evenings have a rumor. The first with none is the
+  42nd.
+
+**The picture shows what the rules use.** This is only tested. At three moments on each of evenings
+1 to 11, every window, dial, beam, sheet, word and cross is read back and compared with the rules.
+Chromium measures the shutters, sheets and words of evenings 8 and 9. It also checks that each try
+begins with the whole picture on the screen, in five sizes of window, and that a sideways phone has
+the clock or the rumor beside it. A rumor's marks are read back on evening 1. Through a round of
 evenings 1 to 11, the scripts in test/ check that a beam is bright just while its shutters are open,
-and that shutters knock as they begin to stir. No test looks at colors, or listens to other sounds.
+and that shutters knock as they begin to stir. The only colors that are tested are the crosses' and
+one rumor's patches', and no test listens to other sounds.
 
 ## The code
 
 | In site/src | What's there |
 |-|-|
-| rules/ | The line, sight, crossings, gossip, the search and the story, with no vars or views |
+| rules/ | The line, sight, crossings, gossip, rumors, the searches and the story, with no vars or views |
 | game.stet, hands.stet, sound.stet | The state and the clock, the held keys and fingers, and the music box |
+| offers.stet | Which rumors are on offer, and the worker that checks them |
 | picture/ | The SVG courtyard |
 | panels/ | The HTML round it |
 
