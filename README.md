@@ -12,6 +12,13 @@ been tried only in Chromium.
     stet test --scripts # the scripts need python3 and Chromium
     stet release        # writes the site to site/dist
 
+## A question for the owner
+
+- **What should a little word do when nobody read the word after it?** The ticket stitches each one
+  to "the word that follows it in its note", but SPEC.md says that gossip uses only words actually
+  seen. That rule wins, so the patch ends at the little word, and can still say just "on". Such a
+  word could be left out instead, though a note could then lose its heart with no patch to show why.
+
 ## How to play
 
 - **Hold** Space, the button or anywhere on the picture to haul. **Let go** to stop. R starts over.
@@ -26,6 +33,12 @@ been tried only in Chromium.
 - Gossip goes in the order written, Mira's words and then Teo's, and so does each teller's share.
   Gossip that's already saved keeps its order. It doesn't add up over tries: one that's given up
   leaves none, and a later try's gossip replaces an earlier one's.
+- The **little words** are a, the, my, your, at, in, of and on, ignoring capitals. In gossip, each
+  shares a patch with the next word of its note, on whichever line, if that was read too. If that
+  one's also little, the patch runs on, as in "of your scandalous". A patch never takes in an unread
+  word, skips one, or crosses to the other note. Each word on it has its own reader's color.
+- Letters shows gossip in the patches and colors that its verdict had, and gossip that's already
+  saved keeps the patches that it has. Cross-stitches go only between two patches in a row.
 - The verdict can be put aside, to look at the picture.
 - **Show me** plays a safe crossing, which wins nothing. **Letters** has the correspondence, with an
   evening's afterword once both its letters are in, and pauses the game.
@@ -48,8 +61,9 @@ picture.
   evening or reloading.
 - The rumor is planted exactly if, in one rumor try, the notes arrive with every rumor word read and
   no secret read. Other words don't matter.
-- The verdict stitches the rumor in its own order, each patch in its first reader's color, and blank
-  if it's unread. It says who read any secret, and tells what came of the rumor only on success.
+- The verdict stitches the rumor in its own order, with a patch for each word, however little. Each
+  is in its first reader's color, and blank if it's unread. The verdict says who read any secret,
+  and tells what came of the rumor only on success.
 - Planting wins the evening's **thimble** for good. Letters counts the thimbles, and keeps each
   rumor's patches from its first planting, with its line. Ordinary tries and Show me plant nothing.
 - A rumor try never changes hearts, letters, ordinary gossip or which evenings are open.
