@@ -19,10 +19,12 @@ figcaption {
   text-transform: uppercase;
 }
 
-p { display: flex; flex-wrap: wrap; gap: 0.45rem 0.5rem; justify-content: center; margin: 0 }
+p { margin: -0.225rem 0; text-align: center }
 
 .patch {
-  position: relative;
+  display: inline-block;
+  margin: 0.225rem -0.1rem;
+  vertical-align: middle;
   padding: 0.25rem 0.8rem;
   border-radius: 3px;
   outline: 1.5px dashed #fffa;
@@ -34,18 +36,28 @@ p { display: flex; flex-wrap: wrap; gap: 0.45rem 0.5rem; justify-content: center
 }
 
 .blank { width: 4.5rem; min-height: calc(1lh + 0.5rem); outline-color: #8a6a3a; background: #fffaf0 }
-.patch:nth-child(2n) { rotate: 2deg }
-.patch:nth-child(3n) { rotate: -0.5deg }
+.patch:nth-child(2n of .patch) { rotate: 2deg }
+.patch:nth-child(3n of .patch) { rotate: -0.5deg }
 
-/* A cross stitch joins each patch to the one before. */
-.patch + .patch::before { content: "×" / ""; position: absolute; left: -0.57rem; color: var(--ink); scale: 1.7; font-weight: normal }
+/* A cross stitch is painted on the space between two patches. The browser drops that space where a
+   row breaks, so no stitch hangs loose at either end of a row. */
+.cross-stitch {
+  --strand: #0000 calc(50% - 1.1px), var(--ink) calc(50% - 0.4px) calc(50% + 0.4px), #0000 calc(50% + 1.1px);
+  position: relative;
+  z-index: 1;
+  background: linear-gradient(45deg, var(--strand)), linear-gradient(-45deg, var(--strand));
+  background-position: center;
+  background-repeat: no-repeat;
+  background-size: 0.7rem 0.7rem;
+  word-spacing: 0.45rem;
+}
 
 .tellers { margin: 0; padding: 0; list-style: none; font-size: 0.9rem }
 .tellers li { margin: 0 }
 q { font-style: italic }
 
 @media (prefers-reduced-motion: no-preference) {
-  .patch { animation: sew-on 250ms backwards }
+  .patch, .cross-stitch { animation: sew-on 250ms backwards }
 }
 
 @keyframes sew-on { from { opacity: 0; scale: 1.5 } }

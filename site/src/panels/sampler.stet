@@ -12,6 +12,9 @@ pub view Patchwork(title: Str, patches: [Scrap?]) {
     <p>
       for i, patch in patches key i {
         delay = 200 + i * 90
+        if i > 0 {
+          <span class="cross-stitch" style.animation-delay="{delay}ms">" "</span>
+        }
         if patch is some(scrap) {
           <span
             class="patch"
