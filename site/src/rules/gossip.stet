@@ -4,8 +4,14 @@ import ./cast { Resident }
 import ./courtyard { Courtyard }
 import ./crossing { Crossing, Glimpse }
 
-pub data Scrap { text: Text, teller: Resident }
+// A scrap that runs on shares its patch with the next. That's saved with it, so gossip keeps the
+// patches that it was first given.
+pub data Scrap { text: Text, teller: Resident, runs_on: Bool = false }
 Scrap is Json
+
+fn is_little(word: Str) -> Bool {
+  spoken(word).lower_ascii() is "a" | "the" | "my" | "your" | "at" | "in" | "of" | "on"
+}
 
 // Where the word was written: in which note, Mira's first, and how far into it.
 fn place(glimpse: Glimpse, courtyard: Courtyard) -> (Int, Int) {
@@ -41,7 +47,30 @@ pub fn overheard(crossing: Crossing) -> List<Scrap> {
     }
   }
 
-  in_written_order(crossing).map(it => Scrap { text: it.word.text, teller: it.reader.who })
+  glimpses = in_written_order(crossing)
+  List.filled_by(glimpses.size, i => {
+    glimpse = glimpses[i]
+    runs_on = is_little(glimpse.word.text)
+      and glimpses.get(i + 1) is some(next)
+      and follows(next, glimpse, crossing.courtyard)
+    Scrap { text: glimpse.word.text, teller: glimpse.reader.who, runs_on }
+  })
+}
+
+fn follows(next: Glimpse, glimpse: Glimpse, courtyard: Courtyard) -> Bool {
+  (note, position) = place(glimpse, courtyard)
+  place(next, courtyard) == (note, position + 1)
+}
+
+// The scraps that go on each patch.
+pub fn patches(scraps: [Scrap]) -> List<List<Scrap>> {
+  var sewn = List<List<Scrap>>(), patch = List<Scrap>()
+  for i, scrap in scraps {
+    patch.push(scrap)
+    if not scrap.runs_on or i == scraps.size - 1 { sewn.push(replace(edit patch, [])) }
+  }
+
+  sewn
 }
 
 // One resident's share of the gossip.

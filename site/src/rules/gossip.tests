@@ -1,5 +1,8 @@
 import ./courtyard { Courtyard, Neighbor }
+import ./evening { Evening }
+import ./line { Strand }
 import ./note { Note }
+import ./routine
 import ./samples { bruna, run, yard }
 
 test "two neighbors who look at once each bring their own words" {
@@ -32,4 +35,89 @@ test "a word is told as often as it's written, however long it hangs in view" {
   run(edit crossing, true, 210)
   run(edit crossing, false, 2000)
   expect overheard(crossing).map(it => it.text) == ["yes", "yes", "yes", "soup"]
+}
+
+// Both notes hang in front of Signora Bruna until she has read them, all but the word "hidden".
+fn dangle(upper: Str, lower: Str) -> Crossing {
+  var notes = [Note(upper), Note(lower)]
+  for edit paper in notes {
+    for edit word in paper.words {
+      if word.text == "hidden" { word.middle.y = 1000 }
+    }
+  }
+
+  courtyard = Courtyard { ..yard([bruna], []), upper_note: notes[0], lower_note: notes[1] }
+  var crossing = Crossing(courtyard, phase: 360)
+  run(edit crossing, true, 210)
+  run(edit crossing, false, 2000)
+  crossing
+}
+
+fn sampler(scraps: [Scrap]) -> List<Text> {
+  patches(scraps).map(patch => patch.map(it => it.spoken()).join(" "))
+}
+
+fn sew(upper: Str, lower: Str) -> Text { sampler(overheard(dangle(upper, lower))).join(" / ") }
+
+test "each little word joins the next, whatever its capitals" {
+  little = each("a", "the", "my", "your", "at", "in", "of", "on", "A", "The", "YOUR")
+  expect sew("{little} Goat! sings", "") == "{little} Goat / sings"
+}
+
+test "no other word does" {
+  other = each("I", "an", "me", "you", "it", "is", "to", "for", "then", "yours")
+  expect sew("{other} goat", "") == "{other} / goat"
+}
+
+test "a patch runs on through little words, line breaks and punctuation" {
+  expect sew("think of / your / goat", "go on, dear") == "think / of your goat / go / on dear"
+}
+
+test "a patch takes in no unread word, and doesn't skip one" {
+  expect sew("the hidden goat", "of your / hidden figs") == "the / goat / of your / figs"
+  expect sew("in hidden / the soup", "") == "in / the soup"
+}
+
+test "a patch doesn't cross from one note to the other" {
+  expect sew("hold on", "tight to my") == "hold / on / tight / to / my"
+  expect sew("on hidden", "hidden purpose") == "on / purpose"
+}
+
+test "each copy of a little word goes with its own company" {
+  expect sew("my hidden / my sock", "my my") == "my / my sock / my my"
+}
+
+test "a save that's been edited to end in mid-patch loses no word" {
+  expect sampler([Scrap { text: "on", teller: :pia, runs_on: true }]) == ["on"]
+  expect sampler([]).is_empty()
+}
+
+// The ticket's rule, worked out from the notes' own words.
+fn plain_sampler(crossing: Crossing) -> List<Text> {
+  var sewn = List<Text>()
+  for strand in Strand.all {
+    var wants_company = false
+    for word in crossing.courtyard.note(strand).words {
+      if not crossing.was_read(strand, word) {
+        wants_company = false
+        continue
+      }
+
+      said = spoken(word.text)
+      if wants_company { sewn[sewn.size - 1].add(" {said}") } else { sewn.push(said) }
+      wants_company = " a the my your at in of on ".contains(" {said.lower_ascii()} ")
+    }
+  }
+
+  sewn
+}
+
+test "the patches match a plain model on real evenings" {
+  set_time_limit(2m)
+  courtyard = Evening(each(1..=16)).checked.courtyard
+  for phase in 0..routine.round by 12 {
+    var crossing = Crossing(courtyard, phase: phase)
+    run(edit crossing, true, line.travel / line.pace)
+    expect sampler(overheard(crossing)) == plain_sampler(crossing)
+  }
 }
