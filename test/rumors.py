@@ -28,7 +28,7 @@ with open_tab() as tab:
       const patches = [...document.querySelectorAll('.patch')];
       return [
         document.querySelector('.verdict h2').textContent,
-        patches.map(patch => [patch.textContent, getComputedStyle(patch).backgroundColor]),
+        patches.map(patch => [patch.textContent, getComputedStyle(patch.querySelector('.part')).backgroundColor]),
       ];
     """)
     assert headline == "The rumor is planted", headline

@@ -25,15 +25,21 @@ p { margin: -0.225rem 0; text-align: center }
   display: inline-block;
   margin: 0.225rem -0.1rem;
   vertical-align: middle;
-  padding: 0.25rem 0.8rem;
+  overflow: hidden;
   border-radius: 3px;
   outline: 1.5px dashed #fffa;
   outline-offset: -4px;
   color: #fff;
   font-size: 1.1rem;
   font-weight: bold;
+  white-space: pre;
   rotate: -2.5deg;
 }
+
+/* A part begins with the space before its word, so this puts a change of color midway between words. */
+.part { display: inline-block; padding: 0.25rem 0.18em 0.25rem 0; word-spacing: -0.07em }
+.part:first-child { padding-left: 0.8rem }
+.part:last-child { padding-right: 0.8rem }
 
 .blank { width: 4.5rem; min-height: calc(1lh + 0.5rem); outline-color: #8a6a3a; background: #fffaf0 }
 .patch:nth-child(2n of .patch) { rotate: 2deg }

@@ -1,12 +1,12 @@
-// The gossip, sewn together from patches. Each patch is a word, in the color of whoever read it.
+// The gossip, sewn together from patches. Each word on a patch is in the color of whoever read it.
 import ../rules/gossip { Scrap }
 
 pub view Sampler(title: Str, scraps: [Scrap]) {
-  <Patchwork title={title} patches={scraps.map(scrap => some(scrap))}/>
+  <Patchwork title={title} patches={gossip.patches(scraps)}/>
 }
 
 // A patch is blank if nobody read its word.
-pub view Patchwork(title: Str, patches: [Scrap?]) {
+pub view Patchwork(title: Str, patches: [List<Scrap>]) {
   <figure class="sampler">
     <figcaption>{title}</figcaption>
     <p>
@@ -15,13 +15,19 @@ pub view Patchwork(title: Str, patches: [Scrap?]) {
         if i > 0 {
           <span class="cross-stitch" style.animation-delay="{delay}ms">" "</span>
         }
-        if patch is some(scrap) {
+        if patch.first() is some(first) {
+          // The patch's own color fills the hairline that can open between its parts.
           <span
             class="patch"
-            style.background-color={scrap.teller.color}
+            style.background-color={first.teller.color}
             style.animation-delay="{delay}ms"
           >
-            {scrap.spoken()}
+            for at, scrap in patch key at {
+              <span class="part" style.background-color={scrap.teller.color}>
+                if at > 0 { " " }
+                {scrap.spoken()}
+              </span>
+            }
           </span>
         } else {
           <span

@@ -1,7 +1,7 @@
 // How the evening went.
 import icons { Icon }
 import ../game
-import ../rules/gossip
+import ../rules/gossip { Scrap }
 import ../rules/hearts { Hearts }
 import ../rules/line { Strand }
 import ../rules/routine
@@ -63,13 +63,15 @@ view Secrecy() {
 view Planting(told: Rumor) {
   won = told.thimble(game.attempt)
   slips = told.slips(game.attempt)
+  patches: List<List<Scrap>> =
+    told.patches(game.attempt).map(it => if it is some(scrap) { [scrap] } else { [] })
 
   <h2>{rumor_headline(won is not none, not slips.is_empty())}</h2>
   if won is not none {
     <p class="thimbles"><ThimbleIcon/>"This evening's thimble is yours"</p>
   }
   <Notes/>
-  <Patchwork title="The rumor" patches={told.patches(game.attempt)}/>
+  <Patchwork title="The rumor" patches={patches}/>
   for i, slip in slips key i {
     <p class="slip">
       <b style.color={slip.teller.color}>{slip.teller.title}</b>

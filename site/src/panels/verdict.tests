@@ -36,7 +36,7 @@ test "barging across is a scandal, and trying again starts afresh" {
   haul(tab, 8.5s)
   expect tab.is_visible("The whole courtyard is talking")
   expect tab.count(css("li.won, .afterword")) == 0
-  expect tab.count(css(".patch")) == tab.count(css("mark"))
+  expect tab.count(css(".patch .part")) == tab.count(css("mark"))
 
   tab.press("enter")
   wait(1s)
@@ -63,7 +63,7 @@ test "the tellers share out the gossip between them" {
     quote => quote.replace("…", "").replace("!", "").words().list().map(word => "{word}")
   )
   expect quotes.size > 1
-  expect told.sorted() == tab.texts(css(".patch")).sorted()
+  expect told.sorted() == tab.texts(css(".patch .part")).sorted()
 }
 
 test "the verdict has every glimpsed word in order, and quotes each from its own reader" {
@@ -73,7 +73,7 @@ test "the verdict has every glimpsed word in order, and quotes each from its own
   while not attempt.has_arrived() { attempt.tick(true) }
 
   scraps = gossip.overheard(attempt)
-  expect tab.texts(css(".patch")) == scraps.map(it => it.spoken())
+  expect tab.texts(css(".patch .part")) == scraps.map(it => it.spoken())
   for who in Resident.all {
     share = scraps.filter(it => it.teller == who).map(it => it.spoken())
     lines = tab.texts(css(".tellers li", showing: who.title))
