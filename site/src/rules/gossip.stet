@@ -25,6 +25,13 @@ fn in_written_order(crossing: Crossing) -> List<Glimpse> {
     is_written_first(result[i - 1], result[i], crossing.courtyard)
   }
 
+  // No two have the same place, so nothing comes between a word and the next one in its note.
+  claim every later in 0..result.size {
+    every earlier in 0..later {
+      not is_written_first(result[later], result[earlier], crossing.courtyard)
+    }
+  }
+
   crossing.glimpses.sorted_by(glimpse => place(glimpse, crossing.courtyard))
 }
 
@@ -32,6 +39,12 @@ spec fn is_written_first(a: Glimpse, b: Glimpse, courtyard: Courtyard) -> Bool {
   if a.strand != b.strand { return a.strand == :upper }
   words = courtyard.note(a.strand).words
   words.find(a.word) is some(first) and words.find(b.word) is some(second) and first <= second
+}
+
+// The second word comes straight after the first, in the same note.
+spec fn is_written_next(a: Glimpse, b: Glimpse, courtyard: Courtyard) -> Bool {
+  words = courtyard.note(a.strand).words
+  a.strand == b.strand and words.find(a.word) is some(first) and words.find(b.word) == first + 1
 }
 
 // The glimpsed words in the order that they were written, Mira's and then Teo's.
@@ -44,6 +57,21 @@ pub fn overheard(crossing: Crossing) -> List<Scrap> {
   claim every scrap in result {
     any glimpse in crossing.glimpses {
       glimpse.word.text == scrap.text and glimpse.reader.who == scrap.teller
+    }
+  }
+
+  // A word runs on exactly if it's little, and the word after it was read too.
+  spec ordered = in_written_order(crossing)
+  claim every i, glimpse in ordered {
+    result[i].runs_on
+      == (is_little(glimpse.word.text)
+        and any next in crossing.glimpses { is_written_next(glimpse, next, crossing.courtyard) })
+  }
+
+  // No patch makes a phrase that nobody wrote, by skipping a word or crossing to the other note.
+  claim every i, scrap in result {
+    if scrap.runs_on {
+      i + 1 < ordered.size and is_written_next(ordered[i], ordered[i + 1], crossing.courtyard)
     }
   }
 
@@ -64,8 +92,23 @@ fn follows(next: Glimpse, glimpse: Glimpse, courtyard: Courtyard) -> Bool {
 
 // The scraps that go on each patch.
 pub fn patches(scraps: [Scrap]) -> List<List<Scrap>> {
+  // No word is lost, added or moved, and none changes its teller.
+  claim result.flat_map(patch => patch) == scraps
+
+  // A patch ends at its first scrap that doesn't run on, or where the gossip does.
+  claim every i, patch in result {
+    patch.last() is some(last) and (not last.runs_on or i == result.size - 1)
+  }
+
+  claim every patch in result {
+    every at in 0..patch.size - 1 { patch[at].runs_on }
+  }
+
   var sewn = List<List<Scrap>>(), patch = List<Scrap>()
   for i, scrap in scraps {
+    invariant sewn.flat_map(it => it) + patch == scraps[..i]
+      and (patch.is_empty() or i < scraps.size)
+
     patch.push(scrap)
     if not scrap.runs_on or i == scraps.size - 1 { sewn.push(replace(edit patch, [])) }
   }

@@ -46,6 +46,9 @@ pub fn patch(word: Str, crossing: Crossing) -> Scrap? {
     scrap.text == word and is_by_its_first_reader(scrap, crossing)
   }
 
+  // A rumor keeps one patch for each word, however little.
+  claim if result is some(scrap) { not scrap.runs_on }
+
   first = try crossing.glimpses.find_where(it => spelling(it.word.text) == spelling(word))
   Scrap { text: word, teller: crossing.glimpses[first].reader.who }
 }
