@@ -101,7 +101,12 @@ app.stet. They say nothing of a call that panics, or of what's drawn.
   teller's share is all of their words and no others, and a spoken word loses only its closing
   punctuation mark. If a note is unseen, all the gossip comes from the other one. The album keeps
   the gossip of an evening's latest try that caused any.
-- Only tested: the order of a teller's share, showing the gossip, and keeping it in the browser.
+- Proved: a word shares the next one's patch exactly if it's little and the word after it in its
+  note was read too, so no patch skips a word or crosses to the other note. Sewing the patches
+  loses, adds and moves no word, and changes no teller.
+- Only tested: which words are little, the order of a teller's share, showing the gossip, and
+  keeping it in the browser. So it's only tested that Letters has the verdict's patches and colors,
+  and that an old save keeps its own.
 
 **Every courtyard is checked for a safe crossing.** A search proposes a crossing, which is rehearsed
 with the game's own rules. That's checked at run time, each time an evening is opened.
@@ -134,7 +139,8 @@ with the game's own rules. That's checked at run time, each time an evening is o
 - Proved: the rules give a thimble exactly then. The page saves one only in a rumor try that isn't
   Show me, and it's the one that the rules gave that try. No later try changes it.
 - Proved: no patch has a word that nobody read. There's one for each of the rumor's words, in its
-  order. It's blank exactly if no copy was read, and otherwise belongs to the first reader.
+  order, and none runs on into the next. It's blank exactly if no copy was read, and otherwise
+  belongs to the first reader.
 - Only tested: which words count as copies; that the page does save a thimble on arrival, under its
   own evening; that every reader of a secret is named; and the count of thimbles.
 
@@ -162,8 +168,10 @@ Chromium measures the shutters, sheets and words of evenings 8 and 9. It also ch
 begins with the whole picture on the screen, in five sizes of window, and that a sideways phone has
 the clock or the rumor beside it. A rumor's marks are read back on evening 1. Through a round of
 evenings 1 to 11, the scripts in test/ check that a beam is bright just while its shutters are open,
-and that shutters knock as they begin to stir. The only colors that are tested are the crosses' and
-one rumor's patches', and no test listens to other sounds.
+and that shutters knock as they begin to stir. At two widths of phone, Chromium checks that evening
+11's patches aren't cut off, and have cross-stitches only between them. The only colors that are
+tested are those of the crosses, one rumor's patches and two patches of gossip, and no test listens
+to other sounds.
 
 ## The code
 
