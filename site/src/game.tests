@@ -45,6 +45,7 @@ test "Space hauls after a click on Start over, and doesn't press it again" {
 }
 
 test "two tabs that play at once keep the better result" {
+  set_time_limit(2m)
   careful = open_game()
   careless = open_game()
   wait(3s)

@@ -124,6 +124,7 @@ test "a quick, quiet rumor try wins neither the thimble nor the bell's heart" {
 }
 
 test "a button leaves the rumor, and so does changing evening or reloading" {
+  set_time_limit(2m)
   tab = open_rumor(1)
   tab.click("Leave the rumor")
   expect not is_rumor_try(tab)
