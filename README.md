@@ -77,101 +77,112 @@ picture.
 
 ## The rules that it keeps
 
-The proofs are about the code in site/src/rules, apart from a few about the whole page in
-app.stet. They say nothing of a call that panics, or of what's drawn.
+A **tick** is the game's step of time, a sixtieth of a second. A **round** is the 12 seconds after
+which a courtyard repeats. The **album** is the save, with each evening's hearts, gossip and
+thimble.
+
+The proofs are about the code in site/src/rules, apart from a few about the whole page in app.stet.
+These gaps apply to every rule below:
+- The proofs say nothing of a call that panics, or of what's drawn.
+- It's only tested that ticks keep real time, and that the browser keeps the album.
+- The compiler checks that an album's evenings change only by recording a try or planting a rumor.
+  Nothing checks that the whole album is never replaced, and a save that's edited by hand can have
+  any hearts, gossip and thimbles.
+- It's only tested that a try stays the kind that it began as: ordinary, a rumor try or Show me.
 
 **The two strands always move equal distances in opposite directions.**
-- Proved: that's so of both pegs and of every word, and a tick moves the line only while it's
-  hauled, at a steady pace.
+- Proved: both notes do, and so does every word on them. The line moves only while it's hauled, and
+  at a steady pace.
 - Only tested: that the page hauls only while you hold.
 
-**A note is read only through an open shutter with a clear view.**
-- Proved: each word that's recorded as read is in its note, and at that tick, with the line where it
-  then was, its reader's shutters were open, it was within their gaze and no sheet hid it. Shutters
-  are open for just their share of each period, a gaze covers exactly its triangle, and a sheet that
-  touches the line of sight hides the word.
-- Proved the other way too: each note stays unseen for exactly as long as no tick leaves a word of
-  it in view. After that, no neighbor passes up an unread word that's in view, unless they're busy
-  with another. No word is read twice, and only a note's first word is read faster than the pace.
+**A note is read only through an open shutter with a clear view.** A word is in view if its middle
+is.
+- Proved: a word is read only at a tick when its reader's shutters are open, it's within their gaze
+  and no sheet hides it. Shutters are open for just their share of each period, a gaze covers
+  exactly its triangle, and a sheet that touches the line of sight hides the word.
+- Proved the other way too: a note stays unseen until the first tick at which any word of it is in
+  view, and no longer. A neighbor who isn't busy with a word never passes up an unread one in view.
+- Proved: no word is read twice, and a neighbor finishes one word before beginning another, unless
+  that's the first word to be seen of its note.
 - Only tested: where words are on their paper, where a sweeping gaze or a moving sheet is, that a
   sheet hides nothing that it doesn't cover, and that the widest word goes first.
 
 **Gossip uses only words actually seen.**
-- Proved: the gossip has each glimpsed word once, in the order written, told by its reader. A
-  teller's share is all of their words and no others, and a spoken word loses only its closing
-  punctuation mark. If a note is unseen, all the gossip comes from the other one. The album keeps
-  the gossip of an evening's latest try that caused any.
+- Proved: the gossip has each glimpsed word once, in the order written, told by its reader. A word
+  loses only its closing punctuation mark. A teller's share is all of their words and no others. If
+  a note is unseen, all the gossip comes from the other one.
 - Proved: a word shares the next one's patch exactly if it's little and the word after it in its
   note was read too, so no patch skips a word or crosses to the other note. Sewing the patches
   loses, adds and moves no word, and changes no teller.
-- Only tested: which words are little, the order of a teller's share, showing the gossip, and
-  keeping it in the browser. So it's only tested that Letters has the verdict's patches and colors,
-  and that an old save keeps its own.
+- Proved: recording a try replaces that evening's gossip, unless the try caused none.
+- Only tested: which words are little, the order of a teller's share, that Letters has the verdict's
+  patches and colors, and that an old save keeps its own patches.
 
-**Every courtyard is checked for a safe crossing.** A search proposes a crossing, which is rehearsed
-with the game's own rules. That's checked at run time, each time an evening is opened.
+**Every courtyard is checked for a safe crossing.** Each time an evening is opened, a search
+proposes a crossing, and the game plays it through by its own rules.
 - Proved: the page begins no try in a courtyard that hasn't passed. In one that has, nobody can see
-  any word while the notes wait at the balconies, or at any tick of the crossing, which goes all the
-  way and wins all three hearts.
-- Proved: opening an evening comes to an end, and sketches at most 1,000 courtyards.
+  any word before you set out, or at any tick of the crossing. That crossing goes all the way and
+  wins all three hearts, since the bell is set from its length.
+- Not proved: that a person's hands can follow it. The search leaves a margin, and it's tested that
+  the first nine crossings still work if they start a twentieth of a second early or late.
+- Proved: opening an evening comes to an end, after trying at most 1,000 invented courtyards.
 - Only tested: that it ends with a courtyard, and not a panic, for evenings 1 to 59 and random ones
-  far beyond. If no sketch will do, the notes get the second evening's courtyard, which is checked
-  like any other, and tested with every pair of invented notes.
+  far beyond. If no invented one will do, the notes get the second evening's courtyard, which is
+  checked like any other, and tested with every pair of invented notes.
 - Only tested too: that **Show me** follows the checked crossing, and that none of the first nine
   evenings can be crossed unseen by just holding on, from starts a twentieth of a second apart.
 
 **Only notes that arrive unseen win hearts and become letters.**
-- Proved: a note wins its heart exactly if it arrives unseen, and the third heart is won exactly if
-  both do so by the bell, on a clock that counts every tick from the first haul. When the page
-  records a try, it records the hearts and gossip that the rules gave that try. That adds just
-  those hearts and takes none away, and the latest evening that's open is the first without one.
+- Proved: a note wins its heart exactly if it arrives unseen. The third heart is won exactly if both
+  do so by the bell, on a clock that counts every tick from the first haul.
+- Proved: the page records only hearts and gossip that the rules gave to one try. Recording adds
+  just those hearts, and takes none away. The latest open evening is the first without a heart.
 - Proved: the correspondence lists each evening that's been reached and played, once and in order.
-  It has a letter exactly if that note has won its heart, and the letter is that evening's note.
-  It has an afterword exactly if it has both letters.
-- Only tested: that the page records a try when it arrives, under its own evening and bell; joining
-  a note's words into a letter; which afterword is shown; and the count on the Letters button.
-- Checked by the compiler: other modules can change an album's evenings only by recording a try or
-  planting a rumor.
-- Not checked: that nothing replaces the whole album. A save that's edited by hand can have any
-  hearts, gossip and thimbles.
+  It has a letter exactly if that note has won its heart, and the letter is that evening's note. It
+  has an afterword exactly if it has both letters.
+- Only tested: that the try that's recorded is the one you just played, when it arrives, under its
+  own evening and bell; that the buttons stop at the latest open evening; joining a note's words
+  into a letter; which afterword is shown; and the count on the Letters button.
 
 **A thimble is won only by a rumor try that arrives with every rumor word read, and no secret.**
 - Proved: the rules give a thimble exactly then. The page saves one only in a rumor try that isn't
   Show me, and it's the one that the rules gave that try. No later try changes it.
-- Proved: no patch has a word that nobody read. There's one for each of the rumor's words, in its
-  order, and none runs on into the next. It's blank exactly if no copy was read, and otherwise
-  belongs to the first reader.
+- Proved: a rumor has one patch for each of its words, in its own order. A patch is blank exactly if
+  no copy of its word was read, and otherwise belongs to the first reader.
 - Only tested: which words count as copies; that the page does save a thimble on arrival, under its
   own evening; that every reader of a secret is named; and the count of thimbles.
 
 **A rumor try never changes hearts, letters, ordinary gossip or which evenings are open.**
 - Proved: the page records hearts and gossip only in an ordinary try that isn't Show me, and
   planting changes nothing in the album but that evening's thimble.
-- Only tested: that a try stays ordinary, or stays a rumor try, from its start to its end.
 
 **Every rumor on offer has been checked for a crossing that plants it.** A story evening's crossing
-is written by hand, and a search proposes an invented one's. Each is checked at run time, with the
-game's own rules.
-- Proved: a rumor passes only if rehearsing its crossing wins the thimble, in that evening's own
-  courtyard. It must also have passed with each press or release moved by every tick up to 0.1 s,
-  and holding on must plant it from at most 72 of a round's 720 ticks.
-- Checked by the compiler: only a rumor that has passed can be offered or played.
-- Only tested: turning presses and releases into hauls, which a plain model repeats for evenings 1
-  to 29; that those evenings do have a rumor; that it's offered just when both notes have their
-  hearts, on its own evening; and that Show me follows its crossing.
-- Measured once: 480 of the first 500 invented evenings have a rumor. The first with none is the
-  42nd.
+is written by hand, and a search proposes an invented one's. The game plays each through by its own
+rules before offering the rumor.
+- Proved: a rumor passes only if its crossing wins the thimble, in that evening's own courtyard. The
+  compiler checks that only a rumor that has passed can be offered or played.
+- Proved: it has also passed two checks for fairness. One moves each press or release in turn, by up
+  to 0.1 s, and must still plant it. The other just holds on from each tick of a round, and may
+  plant it at most one time in ten.
+- Only tested: that those two checks measure what they should, and that presses and releases become
+  the right hauls. A plain model repeats both for evenings 1 to 29, and each of those has a rumor.
+- Only tested too: that a rumor is offered just when both notes have their hearts, on its own
+  evening, and that Show me follows its crossing.
+- Not promised: that the search finds a fair rumor wherever there is one. Measured once, it found
+  one for 480 of the first 500 invented evenings. The first evening without one is evening 42.
 
-**The picture shows what the rules use.** This is only tested. At three moments on each of evenings
-1 to 11, every window, dial, beam, sheet, word and cross is read back and compared with the rules.
-Chromium measures the shutters, sheets and words of evenings 8 and 9. It also checks that each try
-begins with the whole picture on the screen, in five sizes of window, and that a sideways phone has
-the clock or the rumor beside it. A rumor's marks are read back on evening 1. Through a round of
-evenings 1 to 11, the scripts in test/ check that a beam is bright just while its shutters are open,
-and that shutters knock as they begin to stir. At two widths of phone, Chromium checks that evening
-11's patches aren't cut off, and have cross-stitches only between them. The only colors that are
-tested are those of the crosses, one rumor's patches and two patches of gossip, and no test listens
-to other sounds.
+**The picture shows what the rules use.** This is only tested.
+- At three moments on each of evenings 1 to 11, every window, dial, beam, sheet, word and cross is
+  read back and compared with the rules. A rumor's marks are read back on evening 1.
+- Through a round of evenings 1 to 11, a beam is bright just while its shutters are open, and
+  shutters knock as they begin to stir. No test listens to other sounds.
+- Chromium measures the shutters, sheets and words of evenings 8 and 9. It checks that each try
+  begins with the whole picture on the screen, in five sizes of window, and that a sideways phone
+  has the clock or the rumor beside it.
+- At two widths of phone, evening 11's patches aren't cut off, and have cross-stitches only between
+  them.
+- The only colors that are tested are those of the crosses, one rumor's patches and two patches of
+  gossip.
 
 ## The code
 
