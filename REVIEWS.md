@@ -48,3 +48,54 @@ Two small bugs, both in Letters. I found no wrong heart, thimble or gossip.
 - **A little word still ends a patch fairly often,** which bears on the question in README.md. In my
   model it did in 15 of 108 tries that just held on, on evenings 1 to 9. On the page, evening 2 from
   0 s gives: ransom / Your singing / has / murdered / all / my.
+
+## 2027-01-08, a second look, of commit 7de5555
+
+Two more bugs, both on touch screens. I found no wrong heart, thimble or gossip, and no lost save.
+The code hasn't changed since the review above, so its bugs and questions still stand.
+
+**What I tried,** in Chromium on the released site, where that review didn't look:
+- The sound's measured level, with a first press by key, mouse and touch.
+- Two tabs, with one frozen, or brought back by Back, or with the save cleared under it. Saves that
+  were written by real builds of e8057ca and f3bbab1, and a tab of each left open across the update.
+  The old tab overwrote nothing, and f3bbab1's was seen to say that it couldn't save.
+- Show me on evenings 1 to 46 and on each rumor of 1 to 45, with slow and uneven frames. Every one
+  succeeded and saved nothing. Hauling keeps the same pace at seven rates from 24 to 240 frames a
+  second.
+- Playing by keyboard alone, the masthead's buttons in the middle of a haul, Letters during Show me
+  and just before the verdict, and 1,500 random steps. Letters with 500 evenings opens in 0.7 s.
+- The layout in over 20 sizes of window, most as touch screens.
+- The checked crossings of evenings 1 to 1,009, by `stet eval`, since it isn't proved that a hand
+  can follow them. Each press or release, moved alone, has a safe window of at least 8 ticks.
+  Evening 303 has the narrowest. Just holding on can cross 21 of them unseen, the first being 27.
+- Not tried: other browsers, real phones, a screen reader, and listening by ear.
+
+### Bugs
+
+1. **On a touch screen, the first haul's sounds are saved up, and blare all at once on letting go.**
+   - Input: open the game in a new browser session, on a touch screen of 390 by 800. Touch nothing
+     else first. Hold a finger on the picture or the button from 0 s to 7.2 s, and lift it.
+   - Right: nothing louder than usual. A browser may keep that first haul silent, but the waltz,
+     gasps and knocks belong to moments that have passed. The same haul by key or mouse, or by touch
+     after any earlier tap, peaks at about 0.2 of full scale.
+   - Seen: silence while the finger was down. As it lifted, 43 tones played, 32 of them at the same
+     instant. They peaked at 1.54, which is over seven times the usual level and past clipping. The
+     good first move, from 3 to 6.5 s, peaks at 0.82. Sound is on by default, so this can be the
+     first thing that a new player on a phone hears.
+2. **On some sideways phones, a try begins with the downstairs dials cut off.**
+   - Input: on a touch screen of 780 by 360, open evening 7, 8 or 9. Evening 7 also shows it at 800
+     by 360 and at 812 by 375.
+   - Right: the whole picture is on the screen, as README.md says that it is in five other sizes.
+     The dials are how a player knows when shutters will open.
+   - Seen: the bottom 16 pixels of the picture are off the screen, with about a fifth of each
+     downstairs dial. It can still be played. With both letters from 22 evenings, all 22 lose those
+     16 pixels at 780 by 360. Two of the five tested sizes are cut too, once they're touch screens,
+     though they lose no dial: evening 1 by 20 pixels at 568 by 320, and evening 5, with that save,
+     by 16 at 844 by 390.
+
+### For the owner to decide
+
+- **On a phone, a long verdict opens already scrolled past its headline and hearts.** At 844 by 390,
+  hold on from 0 s on evening 4. The page jumps down to Try again, and the player has to scroll up
+  to find them. Evening 9 does the same upright, at 390 by 664. Should a verdict open at its top,
+  even if the buttons are then out of sight?
