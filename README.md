@@ -12,13 +12,6 @@ been tried only in Chromium.
     stet test --scripts # the scripts need python3 and Chromium
     stet release        # writes the site to site/dist
 
-## A question for the owner
-
-- **What should a little word do when nobody read the word after it?** The ticket stitches each one
-  to "the word that follows it in its note", but SPEC.md says that gossip uses only words actually
-  seen. That rule wins, so the patch ends at the little word, and can still say just "on". Such a
-  word could be left out instead, though a note could then lose its heart with no patch to show why.
-
 ## How to play
 
 - **Hold** Space, the button or anywhere on the picture to haul. **Let go** to stop. R starts over.
@@ -36,13 +29,15 @@ been tried only in Chromium.
 - The **little words** are a, the, my, your, at, in, of and on, ignoring capitals. In gossip, each
   shares a patch with the next word of its note, on whichever line, if that was read too. If that
   one's also little, the patch runs on, as in "of your scandalous". A patch never takes in an unread
-  word, skips one, or crosses to the other note. Each word on it has its own reader's color.
+  word, skips one, or crosses to the other note. So a little word ends its patch when the next word
+  is unread, and it's never left out. Each word on a patch has its own reader's color.
 - Letters shows gossip in the patches and colors that its verdict had, and gossip that's already
   saved keeps the patches that it has. Cross-stitches go only between two patches in a row.
 - The verdict can be put aside, to look at the picture.
 - **Show me** plays a safe crossing, which wins nothing. **Letters** has the correspondence, with an
   evening's afterword once both its letters are in, and pauses the game.
-- Progress is saved in the browser. A save that's lost or damaged starts afresh, unexplained.
+- Progress is saved in the browser. A save that's lost or damaged starts afresh as a whole,
+  unexplained.
 
 Nine evenings are laid out by hand, and tell the courtship. Each one after that is invented from its
 number, and isn't screened for being too easy: a few yield to one well-timed haul, and a few have a
@@ -53,8 +48,8 @@ picture.
 
 - An evening's **rumor** is two or three different words from its notes, and one or two other words
   are **secret**. Words match by spelling, in either note, ignoring capitals and closing
-  punctuation. An invented evening's rumor is an adjective and a noun, from different notes if it
-  can be.
+  punctuation. An invented evening's rumor is an adjective and a noun, and the search tries those
+  from different notes first.
 - Once both notes have their hearts, the evening, its verdict and its entry in Letters offer **Plant
   a rumor**. A rumor try has no bell, and every copy of a rumor word or a secret is marked, with a
   ring or a black bar. R and Try again stay with the rumor. A button leaves it, and so does changing
