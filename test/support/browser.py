@@ -67,6 +67,23 @@ class Tab:
         assert "exceptionDetails" not in reply, reply
         return reply["result"].get("value")
 
+    def pass_frames(self, count):
+        self.run(f"for (let frame = 0; frame < {count}; frame++) await next_frame()")
+
+    def use_touch_screen(self, width, height):
+        size = {"width": width, "height": height, "deviceScaleFactor": 1}
+        self.call("Emulation.setDeviceMetricsOverride", mobile=True, **size)
+        self.call("Emulation.setTouchEmulationEnabled", enabled=True)
+
+    # A browser allows sound for these presses, as it doesn't for an event that a script makes up.
+    def finger_down(self, selector):
+        box = self.run(f"return document.querySelector('{selector}').getBoundingClientRect().toJSON()")
+        middle = {"x": box["x"] + box["width"] / 2, "y": box["y"] + box["height"] / 2}
+        self.call("Input.dispatchTouchEvent", type="touchStart", touchPoints=[middle])
+
+    def finger_up(self):
+        self.call("Input.dispatchTouchEvent", type="touchEnd", touchPoints=[])
+
     def load(self):
         self.call("Page.navigate", url=self.address)
         self.receive(lambda message: message.get("method") == "Page.loadEventFired")

@@ -1,0 +1,54 @@
+#!/usr/bin/env -S python3 -B
+"""Listens to what reaches the speakers, for sounds that are played after their moment."""
+from support.browser import open_tab
+
+# `listen` starts on what the page plays from now on. `loudest` gives the peak of that, once the
+# browser has let half a second of it through. No frame passes meanwhile, so nothing new happens.
+EAR = """
+  window.AudioContext = class extends AudioContext {
+    constructor() {
+      super();
+      this.output = new GainNode(this);
+      this.output.connect(super.destination);
+      window.audio = this;
+    }
+    get destination() { return this.output }
+  };
+
+  let ear, since;
+  window.listen = () => {
+    ear = audio.output.connect(new AnalyserNode(audio, {fftSize: 32768}));
+    since = audio.currentTime;
+  };
+  window.loudest = async () => {
+    const samples = new Float32Array(ear.fftSize);
+    let peak = 0;
+    do {
+      await new Promise(resolve => setTimeout(resolve, 20));
+      ear.getFloatTimeDomainData(samples);
+      peak = samples.reduce((peak, sample) => Math.max(peak, Math.abs(sample)), peak);
+    } while (audio.currentTime < since + 0.5);
+    return peak;
+  };
+"""
+
+with open_tab() as tab:
+    tab.use_touch_screen(390, 800)
+    tab.load()
+    tab.run(EAR)
+
+    # A visit's first touch hauls for 7.2 seconds, and the browser allows no sound until it ends.
+    tab.finger_down(".stage")
+    tab.pass_frames(144)
+    assert tab.run("listen(); return audio.state") == "suspended"
+    tab.finger_up()
+    peak = tab.run("return loudest()")
+    assert peak == 0, f"the first haul's sounds were played as it ended, with a peak of {peak:.2f}"
+
+    # The next haul begins the waltz, with one note in its first fifth of a second.
+    tab.run("document.querySelector('[aria-label=\"Start over\"]').click()")
+    tab.run("listen()")
+    tab.finger_down(".stage")
+    tab.pass_frames(4)
+    peak = tab.run("return loudest()")
+    assert 0 < peak <= 0.12, f"the waltz's first note has a peak of {peak:.2f}"
