@@ -1,5 +1,7 @@
 #!/usr/bin/env -S python3 -B
 """Listens to what reaches the speakers, for sounds that are played after their moment."""
+import itertools
+
 from support.browser import open_tab
 
 # `listen` starts on what the page plays from now on. `loudest` gives the peak of that, once the
@@ -52,3 +54,50 @@ with open_tab() as tab:
     tab.pass_frames(4)
     peak = tab.run("return loudest()")
     assert 0 < peak <= 0.12, f"the waltz's first note has a peak of {peak:.2f}"
+
+
+def press(tab, name):
+    tab.run(f"""
+      const is_it = button => (button.ariaLabel ?? button.textContent) == '{name}';
+      const find = () => [...document.querySelectorAll('button')].find(is_it);
+      while (!find()) await next_frame();
+      find().click();
+      await next_frame();
+    """)
+
+
+# A browser can stop the sound at any time, as for a phone call. Whatever was playing then, or was
+# due while it was stopped, it comes back to silence, and new sounds play as usual. Between them
+# these tries have every sound, and each sound comes once with a stop after it and once within one.
+TRIES = [
+    ("Start over", "hold on"),
+    ("Start over", "miss the bell"),
+    ("Show me how", "watch"),
+    ("Plant a rumor", "hold on"),
+]
+
+for (button, way), first_stop in itertools.product(TRIES, [10, 50]):
+    case = f"{button} and {way}, with the first stop at frame {first_stop}"
+    with open_tab() as tab:
+        tab.use_touch_screen(390, 800)
+        tab.open_evening(2, hearts=("upper", "lower"))
+        tab.run(EAR)
+        tab.tap(".stage")
+        press(tab, "Earlier evening")
+        press(tab, button)
+        if way == "hold on":
+            tab.finger_down(".stage")
+        elif way == "miss the bell":
+            tab.tap(".stage")
+
+        tab.pass_frames(first_stop)
+        later_peaks = []
+        for _ in range(3):
+            tab.run("await audio.suspend()")
+            tab.pass_frames(40)
+            peak = tab.run("listen(); await audio.resume(); return loudest()")
+            assert peak == 0, f"{case}: the sound came back with a peak of {peak:.2f}"
+            tab.run("listen()")
+            tab.pass_frames(40)
+            later_peaks.append(tab.run("return loudest()"))
+        assert max(later_peaks) > 0, f"{case}: the sound never came back"

@@ -84,6 +84,11 @@ class Tab:
     def finger_up(self):
         self.call("Input.dispatchTouchEvent", type="touchEnd", touchPoints=[])
 
+    def tap(self, selector):
+        self.finger_down(selector)
+        self.pass_frames(2)
+        self.finger_up()
+
     def load(self):
         self.call("Page.navigate", url=self.address)
         self.receive(lambda message: message.get("method") == "Page.loadEventFired")
