@@ -36,6 +36,7 @@ been tried only in Chromium.
 - The verdict can be put aside, to look at the picture.
 - **Show me** plays a safe crossing, which wins nothing. **Letters** has the correspondence, with an
   evening's afterword once both its letters are in, and pauses the game.
+- A sound plays at its moment or not at all. A browser may keep a visit's first haul by touch silent.
 - Progress is saved in the browser. A save that's lost or damaged starts afresh as a whole,
   unexplained.
 
@@ -170,7 +171,7 @@ rules before offering the rumor.
 - At three moments on each of evenings 1 to 11, every window, dial, beam, sheet, word and cross is
   read back and compared with the rules. A rumor's marks are read back on evening 1.
 - Through a round of evenings 1 to 11, a beam is bright just while its shutters are open, and
-  shutters knock as they begin to stir. No test listens to other sounds.
+  shutters knock as they begin to stir.
 - Chromium measures the shutters, sheets and words of evenings 8 and 9. It checks that each try
   begins with the whole picture on the screen, in five sizes of window, and that a sideways phone
   has the clock or the rumor beside it.
@@ -178,6 +179,10 @@ rules before offering the rumor.
   them.
 - The only colors that are tested are those of the crosses, one rumor's patches and two patches of
   gossip.
+
+**No sound is saved up to be played later.** This is only tested.
+- A script listens to what reaches the speakers, after a first haul by touch, and after the browser
+  has stopped the sound during each kind of try. No test checks the tunes themselves.
 
 ## The code
 

@@ -6,6 +6,9 @@ from support.browser import ROUND, open_tab
 def listen(tab, number):
     """Tugs the rope, and then gives each frame of a round: who's stirring, and how many knocks."""
     tab.open_evening(number)
+    for event in ["keyDown", "keyUp"]:
+        tab.call("Input.dispatchKeyEvent", type=event, key=" ")
+        tab.pass_frames(3)
     return tab.run(f"""
       let knocks = 0;
       const start = OscillatorNode.prototype.start;
@@ -13,12 +16,6 @@ def listen(tab, number):
         if (Math.round(this.frequency.value) == 110) knocks++;
         start.call(this, time);
       }};
-
-      for (const type of ['keydown', 'keyup']) {{
-        const event = new KeyboardEvent(type, {{ key: ' ', bubbles: true }});
-        document.querySelector('main').dispatchEvent(event);
-        for (let frame = 0; frame < 3; frame++) await next_frame();
-      }}
 
       const frames = [];
       for (let frame = 0; frame <= {ROUND}; frame++) {{

@@ -76,10 +76,10 @@ TRIES = [
     ("Plant a rumor", "hold on"),
 ]
 
-for (button, way), first_stop in itertools.product(TRIES, [10, 50]):
-    case = f"{button} and {way}, with the first stop at frame {first_stop}"
-    with open_tab() as tab:
-        tab.use_touch_screen(390, 800)
+with open_tab() as tab:
+    tab.use_touch_screen(390, 800)
+    for (button, way), first_stop in itertools.product(TRIES, [10, 50]):
+        case = f"{button} and {way}, with the first stop at frame {first_stop}"
         tab.open_evening(2, hearts=("upper", "lower"))
         tab.run(EAR)
         tab.tap(".stage")
@@ -101,3 +101,5 @@ for (button, way), first_stop in itertools.product(TRIES, [10, 50]):
             tab.pass_frames(40)
             later_peaks.append(tab.run("return loudest()"))
         assert max(later_peaks) > 0, f"{case}: the sound never came back"
+        if way == "hold on":
+            tab.finger_up()

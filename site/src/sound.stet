@@ -35,6 +35,24 @@ task wake_audio {
   }
 }
 
+// Every tone goes out through this, so that they can all be cut off at once.
+var speaker: GainNode? = none
+
+// A browser can stop the sound in the middle of a tone, and would play the rest when it came back.
+task cut_off_stopped_tones {
+  run while @audio is not none
+
+  context = @audio else return
+  loop {
+    fresh = GainNode(context)
+    fresh.connect(context.destination)
+    @speaker = fresh
+    _ = await context.next_statechange()
+    while context.state == :running { _ = await context.next_statechange() }
+    fresh.disconnect()
+  }
+}
+
 live notes_played = (game.attempt.hauled * waltz.size).ceil_div(line.travel)
 live words_read = game.attempt.glimpses.size
 
@@ -79,7 +97,11 @@ task greet_notes {
 // `gap` and `length` are in seconds.
 fn play(pitches: [Int], gap: F64, length: F64) {
   if @is_muted { return }
-  context = @audio else return
+  output = @speaker else return
+  context = output.context
+
+  // Until the browser allows sound its clock stands still, so the tones would pile up for later.
+  if context.state != :running { return }
   for i, pitch in pitches {
     start = context.current_time + F64(i) * gap
     tone = OscillatorNode(context, frequency: 261.63 * (F64(pitch) / 12.0).exp2(), type: :triangle)
@@ -88,7 +110,7 @@ fn play(pitches: [Int], gap: F64, length: F64) {
     volume.gain.linear_ramp_to_value_at_time(0.12, start + 0.005)
     volume.gain.exponential_ramp_to_value_at_time(0.001, start + length)
     tone.connect(volume)
-    volume.connect(context.destination)
+    volume.connect(output)
     tone.start(start)
     tone.stop(start + length)
   }
