@@ -137,3 +137,24 @@ test "an invented evening's entry offers its rumor without a visit" {
   expect tab.is_visible("Evening 10: The Bicycle")
   expect tab.texts(css(".tally .word")) == ["haunted", "bicycle", "lend"]
 }
+
+test "letting go of a Space that was hauling doesn't close the letters" {
+  set_time_limit(2m)
+  tab = open_game()
+  wait(3s)
+  tab.key_down("space")
+  wait(1.5s)
+  tab.click("Letters")
+  for _ in 0..5 { tab.key_repeat("space") }
+  tab.key_up("space")
+  wait(3s)
+  expect tab.count(css(".letters")) == 1 and tab.texts(css(".elapsed")) == ["1.5 s"]
+  expect tab.texts(css(".note-card [role=status]")) == ["unseen", "unseen"]
+
+  tab.press(each("space", "enter", "escape"))
+  wait(1s)
+  expect tab.count(css(".letters")) == 0 and tab.texts(css(".elapsed")) == ["2.5 s"]
+  expect pegs(tab) == (360, 840)
+  haul(tab, 500ms)
+  expect pegs(tab) == (420, 780)
+}
