@@ -158,3 +158,70 @@ test "letting go of a Space that was hauling doesn't close the letters" {
   haul(tab, 500ms)
   expect pegs(tab) == (420, 780)
 }
+
+// The first evening has been won, so the letters have buttons of every kind.
+test "a key that was already down does nothing in the letters, and works once it's pressed again" {
+  set_time_limit(3m)
+  key = each("space", "enter", "escape", "tab", "r")
+  tab = player.open_won_evening(1)
+  tab.set_frame_rate(10)
+  for button in ["Close", "Replay evening 1", "Plant a rumor"] {
+    for repeats in [0, 1, 5] {
+      tab.focus("Hold to haul")
+      tab.key_down(key)
+      tab.click("Letters")
+      target = if button == "Plant a rumor" { css(".invitation button") } else { "{button}" }
+      tab.focus(target)
+      before = tab.screen()
+      for _ in 0..repeats { tab.key_repeat(key) }
+      tab.key_up(key)
+      wait(500ms)
+      expect tab.screen() == before and tab.is_focused(target)
+      tab.click("Close")
+    }
+  }
+
+  tab.click("Letters")
+  tab.key_down(key)
+  if key == "tab" { tab.key_repeat(key) }
+  tab.key_up(key)
+  expect tab.count(css(".letters")) == if key is "tab" | "r" { 1 } else { 0 }
+  if key == "tab" { expect tab.is_focused(css(".invitation button")) }
+}
+
+test "a finger or a mouse button that was already down presses nothing in the letters" {
+  set_time_limit(3m)
+  is_finger = each(true, false)
+  tab = open_game()
+  tab.click("Letters")
+  close = tab.bounding_box("Close")
+  tab.click("Close")
+
+  // One of these is under the Close button, and the other is outside the letters.
+  page = tab.bounding_box(css("main"))
+  for (x, y) in [(close.x + 10.0 - page.x, close.y + 10.0), (50.0, 300.0)] {
+    tab.point_at(css("main"), x, y)
+    if is_finger { tab.finger_down(css("main"), x, y) } else { tab.pointer_down() }
+    tab.press_in("Letters", "enter")
+    if is_finger { tab.finger_up() } else { tab.pointer_up() }
+    wait(500ms)
+    expect tab.count(css(".letters")) == 1
+    tab.tap("Close")
+    expect tab.count(css(".letters")) == 0
+  }
+}
+
+// Holding on arrives at 7 seconds, and Show me at 9.4.
+test "nothing moves behind the letters, whenever in a try they're opened" {
+  set_time_limit(3m)
+  is_demonstration = each(false, true)
+  moment = each(0s, 4s, 7.5s, 9.7s)
+  tab = open_game()
+  tab.set_frame_rate(10)
+  if is_demonstration { tab.click("Show me how") } else { tab.key_down("space") }
+  wait(moment)
+  tab.click("Letters")
+  before = (pegs(tab), tab.attribute(css(".hand"), "transform"), tab.texts(css("main")))
+  wait(3s)
+  expect (pegs(tab), tab.attribute(css(".hand"), "transform"), tab.texts(css("main"))) == before
+}
