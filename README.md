@@ -35,7 +35,8 @@ been tried only in Chromium.
   saved keeps the patches that it has. Cross-stitches go only between two patches in a row.
 - The verdict can be put aside, to look at the picture.
 - **Show me** plays a safe crossing, which wins nothing. **Letters** has the correspondence, with an
-  evening's afterword once both its letters are in, and pauses the game.
+  evening's afterword once both its letters are in, and pauses the game. A verdict waits until it's
+  closed. A key or a finger that was already down when it opened does nothing there.
 - A sound plays at its moment or not at all. A browser may keep a visit's first haul by touch silent.
 - Progress is saved in the browser. A save that's lost or damaged starts afresh as a whole,
   unexplained.
@@ -179,6 +180,11 @@ rules before offering the rumor.
   them.
 - The only colors that are tested are those of the crosses, one rumor's patches and two patches of
   gossip.
+
+**While Letters is open the try stands still, and only a fresh press closes it.** This is only
+tested.
+- Space, Enter, Escape, Tab, R, a finger and the mouse are each held as it opens. It's opened
+  before, during and just after a crossing, the player's own and Show me's.
 
 **No sound is saved up to be played later.** This is only tested.
 - A script listens to what reaches the speakers, after a first haul by touch, and after the browser

@@ -95,6 +95,7 @@ task finish {
 
   // The sweethearts get a moment with their notes before the verdict covers them.
   await sleep(1s)
+  await until not @shows_letters
   if @is_demonstration { start_over() } else { @shows_verdict = true }
 }
 

@@ -12,10 +12,27 @@ import ./sampler { Sampler }
 pub view Letters() {
   live exchanges = correspondence.exchanges(game.memories)
 
+  // A key or a finger that was already down when the letters opened does nothing in them.
+  var fresh_keys = Set<Text>()
+
+  fn ignore_if_held(event: KeyEvent) {
+    if not @fresh_keys.has(event.code) { event.prevent_default() }
+  }
+
+  fn ignore_held_fingers(element: HTMLElement) {
+    // A touch belongs to the element where it began, but its click goes to what's there as it ends.
+    document.on_touchend(event => {
+      if not element.contains(event.target?.as<Node>()) { event.prevent_default() }
+    })
+  }
+
   <dialog.Dialog
     class="letters sheet-of-paper"
     aria-label="The letters"
     on.close={game.close_letters()}
+    on.keydown={if event.repeat { ignore_if_held(event) } else { @fresh_keys.add(event.code) }}
+    on.keyup={ignore_if_held(event)}
+    on.mount={ignore_held_fingers(element)}
   >
     <div class="heading">
       <h2>"The letters of Mira and Teo"</h2>

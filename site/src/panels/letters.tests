@@ -209,6 +209,9 @@ test "a finger or a mouse button that was already down presses nothing in the le
     tab.tap("Close")
     expect tab.count(css(".letters")) == 0
   }
+
+  tab.tap("Letters")
+  expect tab.count(css(".letters")) == 1
 }
 
 // Holding on arrives at 7 seconds, and Show me at 9.4.
@@ -224,4 +227,21 @@ test "nothing moves behind the letters, whenever in a try they're opened" {
   before = (pegs(tab), tab.attribute(css(".hand"), "transform"), tab.texts(css("main")))
   wait(3s)
   expect (pegs(tab), tab.attribute(css(".hand"), "transform"), tab.texts(css("main"))) == before
+}
+
+test "a verdict that's due while the letters are open comes as they close, unless the try is left" {
+  set_time_limit(2m)
+  button = each("Close", "Replay evening 1")
+  tab = open_game()
+  tab.set_frame_rate(10)
+  haul(tab, 7.5s)
+  tab.click("Letters")
+  wait(2s)
+  tab.click(button)
+  if button == "Close" {
+    expect tab.is_visible("The whole courtyard is talking") and tab.is_focused("Try again")
+  } else {
+    wait(2s)
+    expect tab.count(css(".verdict")) == 0 and pegs(tab) == (180, 1020)
+  }
 }
