@@ -1,5 +1,6 @@
 import test_tabs { BrowserTab, css, wait }
-import ./player { haul, open_game, pegs }
+import ./player { album_of, haul, open_game, open_phone, pegs }
+import ./rules/hearts { Hearts }
 
 with test_tabs
 
@@ -162,7 +163,7 @@ test "a thimble beside the longest title doesn't push the picture off a phone" {
   set_time_limit(3m)
   var saved = Album()
   for number in 1..=5 {
-    saved.record(number, hearts.Hearts { upper: true, lower: number == 5 }, [])
+    saved.record(number, Hearts { upper: true, lower: number == 5 }, [])
   }
 
   saved.plant(5, rumor.Thimble { patches: [], outcome: "" })
@@ -172,5 +173,32 @@ test "a thimble beside the longest title doesn't push the picture off a phone" {
     tab.resize(width, height)
     expect_whole_picture(tab, height)
     expect_beside_picture(tab, css(".thimble"), width, height)
+  }
+}
+
+fn expect_fit_on_sideways_phones(tab: BrowserTab, beside: Str) {
+  for (width, height) in [(780, 360), (800, 360), (812, 375), (844, 390), (932, 430), (568, 320)] {
+    tab.resize(width, height)
+    expect_whole_picture(tab, height)
+    expect_beside_picture(tab, css(beside), width, height)
+  }
+}
+
+test "a sideways phone has the whole picture and the clock on first reaching an evening" {
+  set_time_limit(3m)
+  tab = open_phone(album_of(each(0..11), Hearts { upper: true }), 568, 320)
+  expect_fit_on_sideways_phones(tab, ".clock")
+}
+
+test "a sideways phone has the whole picture in a replay, and in a rumor try" {
+  set_time_limit(10m)
+  tab = open_phone(album_of(22, Hearts { upper: true, lower: true }), 568, 320)
+  for number in reverse 1..=22 {
+    tab.click("Earlier evening")
+    if number > 11 { continue }
+    expect_fit_on_sideways_phones(tab, ".clock")
+    expect test_tabs.becomes_true(1s, () => tab.is_visible("Plant a rumor"))
+    tab.click("Plant a rumor")
+    expect_fit_on_sideways_phones(tab, ".tally")
   }
 }

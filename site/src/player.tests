@@ -46,9 +46,26 @@ pub fn sneak_across(tab: BrowserTab, rest: Duration = 1.5s) {
 
 // Opens the game for someone who has won one heart on each evening before this one.
 pub fn open_evening(number: Int) -> BrowserTab {
+  open_album(album_of(number - 1, Hearts { upper: true }))
+}
+
+// The save of someone who has won these hearts on each of the first evenings.
+pub fn album_of(evenings: Int, won: Hearts) -> Album {
   var saved = Album()
-  for earlier in 1..number { saved.record(earlier, Hearts { upper: true }, []) }
-  open_album(saved)
+  for number in 1..=evenings { saved.record(number, won, []) }
+  saved
+}
+
+// A touch screen has larger buttons than a window of the same size.
+pub fn open_phone(saved: Album, width: Int, height: Int) -> BrowserTab {
+  tab = test_tabs.open_blank_tab()
+  tab.add_touch_screen()
+  tab.resize(width, height)
+  tab.store(:local, "muted", "true")
+  tab.store(:local, "album", json.encode(saved))
+  tab.visit("/")
+  tab.set_frame_rate(10)
+  tab
 }
 
 pub fn open_album(saved: Album) -> BrowserTab {
