@@ -48,23 +48,12 @@ with open_tab() as tab:
     assert peak == 0, f"the first haul's sounds were played as it ended, with a peak of {peak:.2f}"
 
     # The next haul begins the waltz, with one note in its first fifth of a second.
-    tab.run("document.querySelector('[aria-label=\"Start over\"]').click()")
+    tab.press("Start over")
     tab.run("listen()")
     tab.finger_down(".stage")
     tab.pass_frames(4)
     peak = tab.run("return loudest()")
     assert 0 < peak <= 0.12, f"the waltz's first note has a peak of {peak:.2f}"
-
-
-def press(tab, name):
-    tab.run(f"""
-      const is_it = button => (button.ariaLabel ?? button.textContent) == '{name}';
-      const find = () => [...document.querySelectorAll('button')].find(is_it);
-      while (!find()) await next_frame();
-      find().click();
-      await next_frame();
-    """)
-
 
 # A browser can stop the sound at any time, as for a phone call. Whatever was playing then, or was
 # due while it was stopped, it comes back to silence, and new sounds play as usual. Between them
@@ -83,8 +72,8 @@ with open_tab() as tab:
         tab.open_evening(2, hearts=("upper", "lower"))
         tab.run(EAR)
         tab.tap(".stage")
-        press(tab, "Earlier evening")
-        press(tab, button)
+        tab.press("Earlier evening")
+        tab.press(button)
         if way == "hold on":
             tab.finger_down(".stage")
         elif way == "miss the bell":

@@ -70,6 +70,16 @@ class Tab:
     def pass_frames(self, count):
         self.run(f"for (let frame = 0; frame < {count}; frame++) await next_frame()")
 
+    def press(self, name):
+        """Clicks the first button that has this name, once there is one."""
+        self.run(f"""
+          const is_it = button => (button.ariaLabel ?? button.textContent) == '{name}';
+          const find = () => [...document.querySelectorAll('button')].find(is_it);
+          while (!find()) await next_frame();
+          find().click();
+          await next_frame();
+        """)
+
     def use_touch_screen(self, width, height):
         size = {"width": width, "height": height, "deviceScaleFactor": 1}
         self.call("Emulation.setDeviceMetricsOverride", mobile=True, **size)
@@ -91,13 +101,33 @@ class Tab:
 
     def load(self):
         self.call("Page.navigate", url=self.address)
+        self.wait_for_game()
+
+    def wait_for_game(self):
         self.receive(lambda message: message.get("method") == "Page.loadEventFired")
         self.call("Animation.setPlaybackRate", playbackRate=0)
         self.run("do { await next_frame(0) } while (!document.querySelector('.stage'))")
 
-    def open_evening(self, number, hearts=("upper",)):
-        """Opens the game for someone who has won these hearts on every earlier evening."""
-        memory = {"hearts": dict.fromkeys(hearts, True)}
+    def is_on_screen(self, selector):
+        """Whether something matches, and every match is wholly on the screen."""
+        return self.run(f"""
+          const boxes = [...document.querySelectorAll('{selector}')].map(it => it.getBoundingClientRect());
+          const {{ clientWidth, clientHeight }} = document.documentElement;
+          return boxes.length > 0 && boxes.every(box =>
+            box.left > -0.5 && box.top > -0.5 && box.right < clientWidth + 0.5 && box.bottom < clientHeight + 0.5);
+        """)
+
+    def widen_letters(self, ems):
+        """Stands in for a phone's own font, which can be wider than any that's here."""
+        self.run(f"""
+          const sheet = new CSSStyleSheet();
+          sheet.replaceSync(':not(svg *) {{ letter-spacing: {ems}em !important }}');
+          document.adoptedStyleSheets = {ems} ? [sheet] : [];
+        """)
+
+    def open_evening(self, number, hearts=("upper",), **memory):
+        """Opens the game for someone who has these hearts, and this memory, of every earlier evening."""
+        memory["hearts"] = dict.fromkeys(hearts, True)
         album = {"evenings": [[earlier, memory] for earlier in range(1, number)]}
         self.load()
         self.run(f"localStorage.setItem('album', JSON.stringify({json.dumps(album)}))")
