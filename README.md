@@ -174,12 +174,17 @@ rules before offering the rumor.
 - Through a round of evenings 1 to 11, a beam is bright just while its shutters are open, and
   shutters knock as they begin to stir.
 - Chromium measures the shutters, sheets and words of evenings 8 and 9. It checks that each try
-  begins with the whole picture on the screen, in five sizes of window, and that a sideways phone
-  has the clock or the rumor beside it.
+  begins with the whole picture on the screen, in five sizes of window.
 - At two widths of phone, evening 11's patches aren't cut off, and have cross-stitches only between
   them.
 - The only colors that are tested are those of the crosses, one rumor's patches and two patches of
   gossip.
+
+**What a player needs is on the screen.** This is only tested, on touch screens that Chromium
+emulates.
+- On a sideways phone from 568 by 320 up, every try begins with the whole picture on the screen, and
+  the clock or the rumor beside it. That's measured on evenings 1 to 12, at hundreds of sizes, and
+  with wider letters too.
 
 **While Letters is open the try stands still, and only a fresh press closes it.** This is only
 tested.

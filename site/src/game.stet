@@ -1,4 +1,5 @@
 // The evening that's being played, and the clock that drives it.
+import browser
 import storage
 import ./hands
 import ./rules/album { Album }
@@ -79,6 +80,9 @@ fn begin(lead: Int, follows_plan: Bool) {
   // In a short window, the last verdict may have scrolled some of the neighbors off the screen.
   Window.scroll_to("top")
 }
+
+// A reload begins a try too, so the browser mustn't go back to where the page was scrolled.
+task load_at_top { window.history.scroll_restoration = :manual }
 
 // The courtyard stands still while the letters are open.
 pub fn open_letters() {

@@ -75,7 +75,8 @@ mark { padding: 0; background: var(--lamp); color: #a3102f; text-decoration: und
 /* On a sideways phone the controls go beside the picture, in the grid that app.css lays out. */
 @media (max-height: 32rem) and (orientation: landscape) {
   .desk { display: contents }
-  .controls { grid-area: 1 / 3; align-self: center }
+  .desk::after { content: ""; grid-row: 3; height: 1px } /* This leaves a gap under the cards. */
+  .controls { grid-area: 1 / 3; align-self: safe center }
   #haul { height: 2.9rem; padding-inline: 0; font-size: 1rem }
   .clock { flex-direction: column; align-items: center; margin-inline: 0 }
 }
