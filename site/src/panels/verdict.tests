@@ -1,7 +1,8 @@
-import test_tabs { css, wait }
+import test_tabs { BrowserTab, css, wait }
 import ../player { haul, open_game, pegs, sneak_across }
 import ../rules/cast { Resident }
 import ../rules/evening { Evening }
+import ../rules/hearts { Hearts }
 import ../rules/routine { second }
 
 with test_tabs
@@ -113,4 +114,40 @@ test "the verdict can be put aside to look at the marks, and brought back by the
   expect tab.count(css(".giveaway")) == 0
   haul(tab, 8.5s)
   expect tab.is_visible("The whole courtyard is talking")
+}
+
+fn hold_on_by_touch(evening: Int, width: Int, height: Int) -> BrowserTab {
+  tab = player.open_phone(player.album_of(evening - 1, Hearts { upper: true }), width, height)
+  tab.finger_down(css(".stage"), 100.0, 100.0)
+  wait(8.5s)
+  tab.finger_up()
+  tab
+}
+
+fn expect_on_screen(tab: BrowserTab, selector: Str, height: Int) {
+  for box in tab.bounding_boxes(css(selector)) {
+    expect box.y.round() >= 0.0 and (box.y + box.height).round() <= F64(height)
+  }
+}
+
+test "a long verdict opens at its headline and hearts, and Enter still tries again" {
+  set_time_limit(2m)
+  tab = hold_on_by_touch(4, 844, 390)
+  expect tab.is_visible("The whole courtyard is talking")
+  expect tab.count(css(".prizes li:not(.won)")) == 3
+  expect_on_screen(tab, ".verdict h2, .prizes li", 390)
+
+  tab.press("enter")
+  expect tab.count(css(".verdict")) == 0 and pegs(tab) == (180, 1020)
+  expect_on_screen(tab, ".stage", 390)
+}
+
+test "a long verdict that's been put aside comes back at its headline and hearts" {
+  set_time_limit(2m)
+  tab = hold_on_by_touch(9, 390, 664)
+  expect_on_screen(tab, ".verdict h2, .prizes li", 664)
+  tab.click("Look at the courtyard")
+  tab.click("Show the verdict")
+  wait(500ms)
+  expect_on_screen(tab, ".verdict h2, .prizes li", 664)
 }
