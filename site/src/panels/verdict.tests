@@ -151,3 +151,12 @@ test "a long verdict that's been put aside comes back at its headline and hearts
   wait(500ms)
   expect_on_screen(tab, ".verdict h2, .prizes li", 664)
 }
+
+test "lifting a finger that hauled on into the verdict leaves the keyboard with its main button" {
+  set_time_limit(2m)
+  tab = player.open_phone(player.album_of(0, Hearts {}), 390, 664)
+  tab.finger_down(css(each(".picture", "#haul")), 100.0, 30.0)
+  wait(8.5s)
+  tab.finger_up()
+  expect tab.is_focused("Try again")
+}
