@@ -29,6 +29,8 @@ pub view Handle(children: view()) {
     on.pointermove={}
     on.pointerup={release(:pointer(event.id))}
     on.pointercancel={release(:pointer(event.id))}
+    // This stops the touch from ending in a click, on a verdict that has opened under the finger.
+    on.touchstart.prevent={}
     on.contextmenu={event.prevent_default()}
   >
     children()

@@ -193,13 +193,16 @@ test "a finger or a mouse button that was already down presses nothing in the le
   set_time_limit(3m)
   is_finger = each(true, false)
   tab = open_game()
+
+  // The letters open over the picture in the first of these, and below it in the second.
+  tab.resize(each(1280, 390), 900)
   tab.click("Letters")
   close = tab.bounding_box("Close")
   tab.click("Close")
 
   // One of these is under the Close button, and the other is outside the letters.
   page = tab.bounding_box(css("main"))
-  for (x, y) in [(close.x + 10.0 - page.x, close.y + 10.0), (50.0, 300.0)] {
+  for (x, y) in [(close.x + 10.0 - page.x, close.y + 10.0), (5.0, 700.0)] {
     tab.point_at(css("main"), x, y)
     if is_finger { tab.finger_down(css("main"), x, y) } else { tab.pointer_down() }
     tab.press_in("Letters", "enter")
