@@ -185,6 +185,9 @@ emulates.
 - On a sideways phone from 568 by 320 up, every try begins with the whole picture on the screen, and
   the clock or the rumor beside it. That's measured on evenings 1 to 12, at hundreds of sizes, and
   with wider letters too.
+- Every verdict opens with its headline and any hearts on the screen, even if its buttons are then
+  out of sight, and its main button has the keyboard. All six headlines are measured, on phones held
+  both ways.
 
 **While Letters is open the try stands still, and only a fresh press closes it.** This is only
 tested.

@@ -46,13 +46,16 @@ with open_tab() as tab:
         (1, True, [0], "A secret got out"),
         (1, True, [3, 6.5, 8], "The rumor didn't take"),
     ]:
+        tab.open_evening(number + 1, hearts=("upper", "lower"))
+        tab.press("Earlier evening")
+        if is_rumor:
+            tab.press("Plant a rumor")
+
         for way in ["by itself", "after scrolling down", "as Letters closes"]:
             size = draw.choice([(568, 320), (844, 390), (320, 568)])
             case = f"'{headline}' opening {way} at {size}"
             tab.use_touch_screen(*size)
-            tab.open_evening(number + 1, hearts=("upper", "lower"))
-            tab.press("Earlier evening")
-            tab.press("Plant a rumor" if is_rumor else "Start over")
+            tab.press("Start over")
             if way == "after scrolling down":
                 tab.run("scrollTo(0, 1000)")
             play(tab, turns, opens_letters=way == "as Letters closes")

@@ -77,7 +77,9 @@ class Tab:
           const find = () => [...document.querySelectorAll('button')].find(is_it);
           while (!find()) await next_frame();
           find().click();
-          await next_frame();
+
+          // No time passes, but the page is drawn, and a clock that was stopped gets its first frame.
+          for (let frame = 0; frame < 2; frame++) await next_frame(0);
         """)
 
     def use_touch_screen(self, width, height):

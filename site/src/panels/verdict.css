@@ -12,7 +12,7 @@
   text-align: center;
 }
 
-h2 { margin: 0; font-size: 1.7rem; font-style: italic }
+h2 { margin: 0; font-size: 1.7rem; font-style: italic; scroll-margin-top: 1rem }
 
 .prizes, .choices { display: flex; flex-wrap: wrap; gap: 0.4rem 1rem; place-content: center }
 .prizes { margin: 0; padding: 0; font-size: 0.9rem }

@@ -48,7 +48,7 @@ view Secrecy() {
   won = game.hearts_won
   scraps = gossip.overheard(game.attempt)
 
-  <h2>{headline(won.upper, won.lower)}</h2>
+  <Headline text={headline(won.upper, won.lower)}/>
   <Prizes won={won}/>
   <Notes/>
   if scraps.is_empty() {
@@ -66,7 +66,7 @@ view Planting(told: Rumor) {
   patches: List<List<Scrap>> =
     told.patches(game.attempt).map(it => if it is some(scrap) { [scrap] } else { [] })
 
-  <h2>{rumor_headline(won is not none, not slips.is_empty())}</h2>
+  <Headline text={rumor_headline(won is not none, not slips.is_empty())}/>
   if won is not none {
     <p class="thimbles"><ThimbleIcon/>"This evening's thimble is yours"</p>
   }
@@ -81,6 +81,11 @@ view Planting(told: Rumor) {
   }
   if won is some(thimble) { <p class="afterword">{thimble.outcome}</p> }
   <Choices is_success={won is not none}/>
+}
+
+// Focusing the main button scrolls down to it, which in a long verdict would hide how the try went.
+view Headline(text: Str) {
+  <h2 id="headline" on.mount={Window.scroll_into_view("headline")}>{text}</h2>
 }
 
 view Notes() {
