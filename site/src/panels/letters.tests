@@ -1,7 +1,9 @@
-import test_tabs { css, wait }
+import test_tabs { BrowserTab, css, wait }
 import ../player { haul, open_evening, open_game, pegs, sneak_across }
 import ../rules/album { Album }
+import ../rules/gossip { Scrap }
 import ../rules/hearts { Hearts }
+import ../rules/rumor { Thimble }
 
 with test_tabs
 
@@ -247,4 +249,41 @@ test "a verdict that's due while the letters are open comes as they close, unles
     wait(2s)
     expect tab.count(css(".verdict")) == 0 and pegs(tab) == (180, 1020)
   }
+}
+
+fn expect_entries_fit(tab: BrowserTab) {
+  tab.click("Letters")
+  expect not tab.overflows_horizontally(css(".letters"))
+  letters = tab.bounding_box(css(".letters"))
+  for box in tab.bounding_boxes(css(".exchange :is(button, .letter, .sampler)")) {
+    expect letters.x <= box.x and box.x + box.width <= letters.x + letters.width
+  }
+}
+
+test "the entry of a planted rumor fits the narrowest phone" {
+  set_time_limit(3m)
+  tab = player.open_phone(player.album_of(7, Hearts { upper: true, lower: true }), 320, 568)
+  tab.click("Earlier evening")
+  wait(1s)
+  tab.click("Plant a rumor")
+  player.take_turns(tab, [3s, 6.4s, 11.3s, 16.5s])
+  tab.reload()
+  expect_entries_fit(tab)
+  expect tab.texts(css(".exchange:has(.thimble) h3")) == ["7. The Confession"]
+}
+
+test "so does every entry of a save with all the hearts and thimbles of 22 evenings" {
+  set_time_limit(3m)
+  var saved = player.album_of(22, Hearts { upper: true, lower: true, bell: true })
+  patches = [
+    Scrap { text: "scandalous", teller: :bruna },
+    Scrap { text: "accordion", teller: :pia },
+  ]
+  for number in 1..=22 {
+    saved.plant(number, Thimble { patches, outcome: "It spreads." })
+  }
+
+  tab = player.open_phone(saved, 320, 568)
+  expect_entries_fit(tab)
+  expect tab.count(css(".exchange .thimble")) == 22
 }
