@@ -188,6 +188,7 @@ emulates.
 - Every verdict opens with its headline and any hearts on the screen, even if its buttons are then
   out of sight, and its main button has the keyboard. All six headlines are measured, on phones held
   both ways.
+- Every entry in Letters fits from 320 wide up. The first 113 are measured, each with a thimble.
 
 **While Letters is open the try stands still, and only a fresh press closes it.** This is only
 tested.

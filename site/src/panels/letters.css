@@ -1,5 +1,5 @@
 .letters { width: min(38rem, 100vw - 1.5rem) }
-.heading { display: flex; gap: 0.7rem; align-items: center }
+.heading { display: flex; flex-wrap: wrap; gap: 0.3rem 0.7rem; align-items: center; justify-content: end }
 h2, h3 { flex: 1; margin: 0 }
 h2 { font-size: 1.5rem; font-style: italic }
 

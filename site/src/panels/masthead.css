@@ -18,6 +18,11 @@ button:disabled { opacity: 0.25 }
 }
 
 @media (max-width: 44rem) {
-  header { grid-template-columns: 1fr auto }
+  header { grid-template-columns: minmax(0, 1fr) auto }
   .picker { order: 1; grid-column: 1 / -1; justify-content: space-between }
+}
+
+/* If the masthead were wider than the phone, it would push Letters off the screen too. */
+@media (max-width: 22rem) {
+  .tools button { min-width: 2.75rem; padding-inline: 0.3rem }
 }
