@@ -35,9 +35,9 @@ been tried only in Chromium.
   saved keeps the patches that it has. Cross-stitches go only between two patches in a row.
 - The verdict can be put aside, to look at the picture.
 - **Show me** plays a safe crossing, which wins nothing. **Letters** has the correspondence, with an
-  evening's afterword once both its letters are in, and pauses the game. A verdict waits until it's
-  closed. A key or a finger that was already down when it opened does nothing there.
-- A sound plays at its moment or not at all. A browser may keep a visit's first haul by touch silent.
+  evening's afterword once both its letters are in, and pauses the game. A key or a finger that was
+  already down when it opened does nothing there, and a verdict that's due waits for it to close.
+- A sound plays at its moment or not at all, so a visit's first haul by touch may be silent.
 - Progress is saved in the browser. A save that's lost or damaged starts afresh as a whole,
   unexplained.
 
