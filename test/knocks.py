@@ -6,9 +6,8 @@ from support.browser import ROUND, open_tab
 def listen(tab, number):
     """Tugs the rope, and then gives each frame of a round: who's stirring, and how many knocks."""
     tab.open_evening(number)
-    for event in ["keyDown", "keyUp"]:
-        tab.call("Input.dispatchKeyEvent", type=event, key=" ")
-        tab.pass_frames(3)
+    tab.take_turns([0, 0.15])
+    tab.pass_frames(3)
     return tab.run(f"""
       let knocks = 0;
       const start = OscillatorNode.prototype.start;

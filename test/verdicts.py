@@ -9,11 +9,7 @@ draw = random.Random(1)
 
 def play(tab, turns, opens_letters):
     """Presses and releases the rope by turns, at these seconds, until the notes arrive."""
-    now = 0
-    for i, turn in enumerate(turns):
-        tab.pass_frames(round((turn - now) * 20))
-        tab.call("Input.dispatchKeyEvent", type=["keyDown", "keyUp"][i % 2], key=" ")
-        now = turn
+    tab.take_turns(turns)
     tab.run(f"""
       while (!document.querySelector('.note.upper[transform^="translate(1020"]')) await next_frame();
       if ({int(opens_letters)}) {{
@@ -23,11 +19,11 @@ def play(tab, turns, opens_letters):
         await new Promise(resolve => setTimeout(resolve, 1100));
       }}
     """)
-    tab.call("Input.dispatchKeyEvent", type="keyUp", key=" ")
+    tab.key_up()
 
 
 def check_verdict(tab, case, headline):
-    tab.run("while (!document.querySelector('.verdict')) await next_frame()")
+    tab.wait_for(".verdict")
     assert tab.run("return document.querySelector('.verdict h2').textContent") == headline, case
     for moment in ["as it drops in", "once it has settled"]:
         news = ".verdict :is(h2, .prizes li, .thimbles)"

@@ -25,8 +25,9 @@ MANUAL_FRAMES = """
   };
 """
 
-# A courtyard repeats itself after this many of those frames.
-ROUND = 240
+# This many of those frames make a second, and a courtyard repeats itself after a round.
+SECOND = 20
+ROUND = 12 * SECOND
 
 
 class QuietHandler(http.server.SimpleHTTPRequestHandler):
@@ -70,11 +71,14 @@ class Tab:
     def pass_frames(self, count):
         self.run(f"for (let frame = 0; frame < {count}; frame++) await next_frame()")
 
-    def press(self, name):
+    def wait_for(self, selector):
+        self.run(f"while (!document.querySelector({json.dumps(selector)})) await next_frame()")
+
+    def press(self, name, within="body"):
         """Clicks the first button that has this name, once there is one."""
         self.run(f"""
           const is_it = button => (button.ariaLabel ?? button.textContent) == '{name}';
-          const find = () => [...document.querySelectorAll('button')].find(is_it);
+          const find = () => [...document.querySelectorAll('{within} button')].find(is_it);
           while (!find()) await next_frame();
           find().click();
 
@@ -88,6 +92,23 @@ class Tab:
         self.call("Emulation.setTouchEmulationEnabled", enabled=True)
 
     # A browser allows sound for these presses, as it doesn't for an event that a script makes up.
+    def key_down(self, key=" "):
+        self.call("Input.dispatchKeyEvent", type="keyDown", key=key)
+
+    def key_up(self, key=" "):
+        self.call("Input.dispatchKeyEvent", type="keyUp", key=key)
+
+    def take_turns(self, turns):
+        """Presses and releases Space by turns, at these seconds from now."""
+        now = 0
+        for i, turn in enumerate(turns):
+            self.pass_frames(round((turn - now) * SECOND))
+            if i % 2 == 0:
+                self.key_down()
+            else:
+                self.key_up()
+            now = turn
+
     def finger_down(self, selector):
         box = self.run(f"return document.querySelector('{selector}').getBoundingClientRect().toJSON()")
         middle = {"x": box["x"] + box["width"] / 2, "y": box["y"] + box["height"] / 2}
