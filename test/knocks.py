@@ -2,25 +2,19 @@
 """Listens for the knocks that warn of shutters opening."""
 from support.browser import ROUND, open_tab
 
+KNOCK = -15
+
 
 def listen(tab, number):
     """Tugs the rope, and then gives each frame of a round: who's stirring, and how many knocks."""
     tab.open_evening(number)
-    tab.take_turns([0, 0.15])
-    tab.pass_frames(3)
+    tab.record_tones()
     return tab.run(f"""
-      let knocks = 0;
-      const start = OscillatorNode.prototype.start;
-      OscillatorNode.prototype.start = function (time) {{
-        if (Math.round(this.frequency.value) == 110) knocks++;
-        start.call(this, time);
-      }};
-
       const frames = [];
       for (let frame = 0; frame <= {ROUND}; frame++) {{
         const names = [...document.querySelectorAll('.home.stirring .name')];
-        frames.push([names.map(name => name.textContent), frame == 0 ? 0 : knocks]);
-        knocks = 0;
+        const knocks = take_tones().filter(tone => tone.pitch == {KNOCK}).length;
+        frames.push([names.map(name => name.textContent), knocks]);
         await next_frame();
       }}
       return frames;

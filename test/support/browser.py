@@ -29,6 +29,24 @@ MANUAL_FRAMES = """
 SECOND = 20
 ROUND = 12 * SECOND
 
+# `take_tones` gives the tones that the page has played since it was last called. Each has its pitch,
+# in semitones above middle C, and its length in seconds.
+TONE_RECORDER = """
+  const tones = [];
+  window.take_tones = () => tones.splice(0);
+  window.OscillatorNode = class extends OscillatorNode {
+    start(time) { super.start(this.began = time) }
+    stop(time) {
+      super.stop(time);
+      const pitch = Math.round(12 * Math.log2(this.frequency.value / 261.63));
+      tones.push({pitch, length: +(time - this.began).toFixed(2)});
+    }
+  };
+  window.AudioContext = class extends AudioContext {
+    constructor() { window.audio = super() }
+  };
+"""
+
 
 class QuietHandler(http.server.SimpleHTTPRequestHandler):
     def log_message(self, *_):
@@ -70,6 +88,9 @@ class Tab:
 
     def pass_frames(self, count):
         self.run(f"for (let frame = 0; frame < {count}; frame++) await next_frame()")
+
+    def texts(self, selector):
+        return self.run(f"return [...document.querySelectorAll('{selector}')].map(it => it.textContent)")
 
     def wait_for(self, selector):
         self.run(f"while (!document.querySelector({json.dumps(selector)})) await next_frame()")
@@ -121,6 +142,14 @@ class Tab:
         self.finger_down(selector)
         self.pass_frames(2)
         self.finger_up()
+
+    def record_tones(self):
+        """Tugs the rope to wake the sound, and records what's played once it has woken."""
+        self.run(TONE_RECORDER)
+        self.take_turns([0, 0.15])
+        self.run("while (audio.state != 'running') await next_frame(0)")
+        self.pass_frames(3)
+        self.run("take_tones()")
 
     def load(self):
         self.call("Page.navigate", url=self.address)
