@@ -15,6 +15,22 @@ test "holding Space moves the notes equally in opposite directions, and letting 
   expect (player.x_of(tab, ".writing.upper"), player.x_of(tab, ".writing.lower")) == (300, 900)
 }
 
+test "each kind of try has its own hint" {
+  tab = player.open_won_evening(1)
+  hint = css(".hint")
+  expect tab.texts(hint) == [
+    "Get both love notes across unread. Haul while her shutters are shut, and stop behind the sheet.",
+  ]
+  tab.click("Show me how")
+  expect tab.texts(hint)
+    == ["Here is one safe way across. Press at any time to take your own turn."]
+  tab.click("Plant a rumor")
+  expect tab.texts(hint) == ["Let the neighbors read each ringed word, but no blacked-out secret."]
+  tab.click("Show me how")
+  expect tab.texts(hint)
+    == ["Here is one way to plant it. Press at any time to take your own turn."]
+}
+
 test "the shutters, the beam and the dial all follow Signora Bruna's routine" {
   tab = open_game()
   expect tab.attribute(css(".bruna .slice"), "stroke-dasharray") == "132 360"

@@ -102,10 +102,12 @@ class Tab:
           const find = () => [...document.querySelectorAll('{within} button')].find(is_it);
           while (!find()) await next_frame();
           find().click();
-
-          // No time passes, but the page is drawn, and a clock that was stopped gets its first frame.
-          for (let frame = 0; frame < 2; frame++) await next_frame(0);
         """)
+        self.settle()
+
+    def settle(self):
+        """No time passes, but the page is drawn, and a clock that was stopped gets its first frame."""
+        self.run("for (let frame = 0; frame < 2; frame++) await next_frame(0)")
 
     def use_touch_screen(self, width, height):
         size = {"width": width, "height": height, "deviceScaleFactor": 1}
@@ -113,11 +115,11 @@ class Tab:
         self.call("Emulation.setTouchEmulationEnabled", enabled=True)
 
     # A browser allows sound for these presses, as it doesn't for an event that a script makes up.
-    def key_down(self, key=" "):
-        self.call("Input.dispatchKeyEvent", type="keyDown", key=key)
+    def key_down(self, key=" ", **details):
+        self.call("Input.dispatchKeyEvent", type="keyDown", key=key, **details)
 
-    def key_up(self, key=" "):
-        self.call("Input.dispatchKeyEvent", type="keyUp", key=key)
+    def key_up(self, key=" ", **details):
+        self.call("Input.dispatchKeyEvent", type="keyUp", key=key, **details)
 
     def take_turns(self, turns):
         """Presses and releases Space by turns, at these seconds from now."""
@@ -130,10 +132,12 @@ class Tab:
                 self.key_up()
             now = turn
 
-    def finger_down(self, selector):
+    def middle_of(self, selector):
         box = self.run(f"return document.querySelector('{selector}').getBoundingClientRect().toJSON()")
-        middle = {"x": box["x"] + box["width"] / 2, "y": box["y"] + box["height"] / 2}
-        self.call("Input.dispatchTouchEvent", type="touchStart", touchPoints=[middle])
+        return {"x": box["x"] + box["width"] / 2, "y": box["y"] + box["height"] / 2}
+
+    def finger_down(self, selector):
+        self.call("Input.dispatchTouchEvent", type="touchStart", touchPoints=[self.middle_of(selector)])
 
     def finger_up(self):
         self.call("Input.dispatchTouchEvent", type="touchEnd", touchPoints=[])

@@ -115,6 +115,16 @@ test "a planted rumor outlasts a reload, with its thimble, its patches and its l
   expect tab.has_text(css(".planted .outcome"), "the Sock Thief")
 }
 
+test "an evening that's saved but can't be reached is neither counted nor listed" {
+  tab = open_game()
+  won = `{"hearts":{"upper":true,"lower":true},"thimble":{"patches":[],"outcome":""}}`
+  tab.store(:local, "album", `{"evenings":[[1,` + won + `],[3,` + won + `]]}`)
+  tab.reload()
+  expect tab.is_visible("Evening 2: The Ransom") and tab.texts(css(".count")) == ["2"]
+  tab.click("Letters")
+  expect tab.texts(css(".thimbles")) == ["1 thimble"] and tab.texts(css("h3")) == ["1. The Sock"]
+}
+
 test "only an entry with both letters offers its rumor, which is played on that evening" {
   tab = player.open_won_evening(2)
   tab.click("Later evening")
