@@ -1,6 +1,6 @@
 import test_tabs { BrowserTab, css, wait }
-import ./player { album_of, haul, open_game, open_phone, pegs }
-import ./rules/hearts { Hearts }
+import ./player { expect_on_screen, haul, open_game, open_phone, pegs }
+import ./saves { album_of, both_notes, having_won, reaching }
 
 with test_tabs
 
@@ -16,7 +16,7 @@ test "holding Space moves the notes equally in opposite directions, and letting 
 }
 
 test "each kind of try has its own hint" {
-  tab = player.open_won_evening(1)
+  tab = player.replay_won_evening(1)
   hint = css(".hint")
   expect tab.texts(hint) == [
     "Get both love notes across unread. Haul while her shutters are shut, and stop behind the sheet.",
@@ -53,7 +53,7 @@ test "the beam stops at the sheet, and goes on past its corner" {
 }
 
 test "a reeled sheet is drawn where the rules have it" {
-  tab = player.open_evening(6)
+  tab = open_game(reaching(6))
   expect player.x_of(tab, ".linen") == 732
   wait(1s)
   expect player.x_of(tab, ".linen") == 757
@@ -71,7 +71,7 @@ test "the picture and the haul button fit a phone and a laptop" {
 
 test "aimless clicking breaks nothing" {
   set_time_limit(2m)
-  tab = player.open_evening(3)
+  tab = open_game(reaching(3))
   tab.set_frame_rate(10)
   tab.run_random_steps(40)
   (upper, lower) = pegs(tab)
@@ -79,7 +79,7 @@ test "aimless clicking breaks nothing" {
 }
 
 test "the Colonel's beam sweeps with his spyglass" {
-  tab = player.open_evening(5)
+  tab = open_game(reaching(5))
   expect tab.attribute(css(".beam"), "points")?.ends_with(" 922.0,470.0") == true
   wait(1s)
   expect tab.attribute(css(".beam"), "points")?.ends_with(" 870.0,470.0") == true
@@ -93,7 +93,7 @@ test "the rope's stripes travel clockwise with the notes" {
 
 test "on a phone that's turned sideways, trying again brings the upstairs windows back" {
   set_time_limit(2m)
-  tab = player.open_evening(9)
+  tab = open_game(reaching(9))
   tab.resize(667, 375)
   tab.set_frame_rate(10)
   haul(tab, 8.5s)
@@ -101,23 +101,18 @@ test "on a phone that's turned sideways, trying again brings the upstairs window
   expect tab.bounding_box(css(".bruna .dial")).y >= 0.0
 }
 
-fn expect_whole_picture(tab: BrowserTab, height: Int) {
-  picture = tab.bounding_box(css(".stage"))
-  expect picture.y.round() >= 0.0 and (picture.y + picture.height).round() <= F64(height)
-}
-
 test "however a try begins, the whole courtyard is on the screen" {
   set_time_limit(5m)
   (width, height) = each((320, 568), (568, 320), (667, 375), (844, 390), (1366, 650))
-  tab = player.open_evening(9)
+  tab = open_game(reaching(9))
   tab.resize(width, height)
   tab.reload()
   tab.set_frame_rate(10)
-  expect_whole_picture(tab, height)
+  expect_on_screen(tab, ".stage", height)
 
   for button in ["Start over", "Earlier evening", "Show me how"] {
     tab.click(button)
-    expect_whole_picture(tab, height)
+    expect_on_screen(tab, ".stage", height)
   }
 
   // This button acts as it's pressed, so it may have scrolled away by the release.
@@ -125,19 +120,19 @@ test "however a try begins, the whole courtyard is on the screen" {
   tab.pointer_down()
   tab.pointer_up()
   expect tab.is_visible("Hold to haul")
-  expect_whole_picture(tab, height)
+  expect_on_screen(tab, ".stage", height)
 
   for button in ["Try again", "Next evening"] {
     haul(tab, 8.5s)
     tab.click(button)
-    expect_whole_picture(tab, height)
+    expect_on_screen(tab, ".stage", height)
   }
 
   tab.click("Letters")
   tab.click("Replay evening 1")
-  expect_whole_picture(tab, height)
+  expect_on_screen(tab, ".stage", height)
   tab.press_in("Hold to haul", "r")
-  expect_whole_picture(tab, height)
+  expect_on_screen(tab, ".stage", height)
 }
 
 fn expect_beside_picture(tab: BrowserTab, target: Str, width: Int, height: Int) {
@@ -152,13 +147,13 @@ test "a sideways phone shows the clock and the bell along with the whole picture
   (width, height) = each((568, 320), (667, 375), (844, 390))
   tab = open_game()
   tab.resize(width, height)
-  expect_whole_picture(tab, height)
+  expect_on_screen(tab, ".stage", height)
   for part in [".elapsed", ".bell"] { expect_beside_picture(tab, css(part), width, height) }
 }
 
 test "the offer, and then the longest rumor and its secret, fit the screen with the whole picture" {
   set_time_limit(3m)
-  tab = player.open_won_evening(3)
+  tab = player.replay_won_evening(3)
   for (width, height) in [
     (360, 700), (568, 320), (667, 375), (844, 390), (768, 1000), (1366, 650),
   ] {
@@ -168,7 +163,7 @@ test "the offer, and then the longest rumor and its secret, fit the screen with 
     }
 
     tab.click("Plant a rumor")
-    expect_whole_picture(tab, height)
+    expect_on_screen(tab, ".stage", height)
     expect_beside_picture(tab, css(".tally"), width, height)
     expect not tab.overflows_horizontally(css("html"))
     tab.click("Leave the rumor")
@@ -177,17 +172,13 @@ test "the offer, and then the longest rumor and its secret, fit the screen with 
 
 test "a thimble beside the longest title doesn't push the picture off a phone" {
   set_time_limit(3m)
-  var saved = Album()
-  for number in 1..=5 {
-    saved.record(number, Hearts { upper: true, lower: number == 5 }, [])
-  }
-
+  var saved = having_won(5)
   saved.plant(5, rumor.Thimble { patches: [], outcome: "" })
-  tab = player.open_album(saved)
+  tab = open_game(saved)
   tab.click("Earlier evening")
   for (width, height) in [(320, 568), (568, 320), (667, 375), (844, 390)] {
     tab.resize(width, height)
-    expect_whole_picture(tab, height)
+    expect_on_screen(tab, ".stage", height)
     expect_beside_picture(tab, css(".thimble"), width, height)
   }
 }
@@ -195,20 +186,20 @@ test "a thimble beside the longest title doesn't push the picture off a phone" {
 fn expect_fit_on_sideways_phones(tab: BrowserTab, beside: Str) {
   for (width, height) in [(780, 360), (800, 360), (812, 375), (844, 390), (932, 430), (568, 320)] {
     tab.resize(width, height)
-    expect_whole_picture(tab, height)
+    expect_on_screen(tab, ".stage", height)
     expect_beside_picture(tab, css(beside), width, height)
   }
 }
 
 test "a sideways phone has the whole picture and the clock on first reaching an evening" {
   set_time_limit(3m)
-  tab = open_phone(album_of(each(0..11), Hearts { upper: true }), 568, 320)
+  tab = open_phone(reaching(each(1..=11)), 568, 320)
   expect_fit_on_sideways_phones(tab, ".clock")
 }
 
 test "a sideways phone has the whole picture in a replay, and in a rumor try" {
   set_time_limit(10m)
-  tab = open_phone(album_of(22, Hearts { upper: true, lower: true }), 568, 320)
+  tab = open_phone(album_of(22, both_notes), 568, 320)
   for number in reverse 1..=22 {
     tab.click("Earlier evening")
     if number > 11 { continue }

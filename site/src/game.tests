@@ -1,5 +1,6 @@
 import test_tabs { becomes_true, css, wait }
-import ./player { haul, open_evening, open_game, pegs, sneak_across }
+import ./player { haul, open_game, pegs, sneak_across }
+import ./saves { reaching }
 
 with test_tabs
 
@@ -73,7 +74,7 @@ test "a damaged save starts the story afresh" {
 }
 
 test "an invented evening follows the ninth" {
-  expect open_evening(10).is_visible("Evening 10: The Bicycle")
+  expect open_game(reaching(10)).is_visible("Evening 10: The Bicycle")
 }
 
 test "the demonstration crosses unseen, wins nothing, and hands the rope back" {
@@ -88,7 +89,7 @@ test "the demonstration crosses unseen, wins nothing, and hands the rope back" {
 
 test "every chapter's demonstration is safe, even on a slow screen" {
   set_time_limit(2m)
-  tab = open_evening(each(2..=10))
+  tab = open_game(reaching(each(2..=10)))
   tab.set_frame_rate(10)
   tab.click("Show me how")
   expect becomes_true(25s, () => pegs(tab) == (1020, 180))
@@ -105,13 +106,13 @@ test "interrupting the demonstration gives no head start" {
 }
 
 test "a good moment to set out comes three seconds into a try" {
-  tab = open_evening(5)
+  tab = open_game(reaching(5))
   sneak_across(tab, rest: 1s)
   expect tab.is_visible("Nobody saw a thing")
 }
 
 test "a slow replay is saved under its own evening, without the bell's heart" {
-  tab = open_evening(2)
+  tab = open_game(reaching(2))
   tab.click("Earlier evening")
   sneak_across(tab, rest: 7.5s)
   tab.reload()

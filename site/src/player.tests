@@ -1,21 +1,49 @@
 // What a player does and sees, for the page tests to share.
 import json
-import test_tabs { BrowserTab, css, open_tab, wait }
+import test_tabs { BrowserTab, css, open_blank_tab, wait }
 import ./rules/album { Album }
 import ./rules/gossip { Scrap }
-import ./rules/hearts { Hearts }
+import ./saves
 
-// Sound would move a test from the simulated browser to Chromium, which is much slower.
-fn open_muted() -> BrowserTab {
-  tab = open_tab("/")
+// Without a save of its own, the tab has whatever an earlier tab has saved.
+fn load(tab: BrowserTab, saved: Album?) {
+  // Sound would move a test from the simulated browser to Chromium, which is much slower.
   tab.store(:local, "muted", "true")
+  if saved is some(album) { tab.store(:local, "album", json.encode(album)) }
+  tab.visit("/")
+}
+
+pub fn open_game(saved: Album? = none) -> BrowserTab {
+  tab = open_blank_tab()
+  load(tab, saved)
+
+  // Waiting half a frame makes later waits end between frames, so that they count exact ticks.
+  wait(8ms)
   tab
 }
 
-// Waiting half a frame makes later waits end between frames, so that they count exact ticks.
-pub fn open_game() -> BrowserTab {
-  tab = open_muted()
-  wait(8ms)
+// A touch screen has larger buttons than a window of the same size.
+pub fn open_phone(saved: Album, width: Int, height: Int) -> BrowserTab {
+  tab = open_blank_tab()
+  tab.add_touch_screen()
+  tab.resize(width, height)
+  load(tab, saved)
+  tab.set_frame_rate(10)
+  tab
+}
+
+// Goes back to an evening that has both notes' hearts and a word of gossip, and waits for its
+// offer.
+pub fn replay_won_evening(number: Int) -> BrowserTab {
+  tab = open_game(saves.having_won(number, gossip: [Scrap { text: "on", teller: :bruna }]))
+  tab.click("Earlier evening")
+  wait(1s)
+  tab
+}
+
+pub fn begin_rumor_try(number: Int) -> BrowserTab {
+  tab = replay_won_evening(number)
+  tab.click("Plant a rumor")
   tab
 }
 
@@ -34,6 +62,15 @@ pub fn x_of(tab: BrowserTab, selector: Str) -> Int {
 
 pub fn pegs(tab: BrowserTab) -> (Int, Int) { (x_of(tab, ".note.upper"), x_of(tab, ".note.lower")) }
 
+// Just `count` elements match, and none is above or below a window of this height.
+pub fn expect_on_screen(tab: BrowserTab, selector: Str, height: Int, count: Int = 1) {
+  boxes = tab.bounding_boxes(css(selector))
+  expect boxes.size == count
+  for box in boxes {
+    expect box.y.round() >= 0.0 and (box.y + box.height).round() <= F64(height)
+  }
+}
+
 // Crosses the first courtyard from its first tick. The notes stop behind the sheet at 6.5 seconds,
 // and Signora Bruna's shutters close at 8.2, and then every 6.
 pub fn sneak_across(tab: BrowserTab, rest: Duration = 1.5s) {
@@ -44,38 +81,6 @@ pub fn sneak_across(tab: BrowserTab, rest: Duration = 1.5s) {
   wait(1.1s)
 }
 
-// Opens the game for someone who has won one heart on each evening before this one.
-pub fn open_evening(number: Int) -> BrowserTab {
-  open_album(album_of(number - 1, Hearts { upper: true }))
-}
-
-// The save of someone who has won these hearts on each of the first evenings.
-pub fn album_of(evenings: Int, won: Hearts) -> Album {
-  var saved = Album()
-  for number in 1..=evenings { saved.record(number, won, []) }
-  saved
-}
-
-// A touch screen has larger buttons than a window of the same size.
-pub fn open_phone(saved: Album, width: Int, height: Int) -> BrowserTab {
-  tab = test_tabs.open_blank_tab()
-  tab.add_touch_screen()
-  tab.resize(width, height)
-  tab.store(:local, "muted", "true")
-  tab.store(:local, "album", json.encode(saved))
-  tab.visit("/")
-  tab.set_frame_rate(10)
-  tab
-}
-
-pub fn open_album(saved: Album) -> BrowserTab {
-  tab = open_muted()
-  tab.store(:local, "album", json.encode(saved))
-  tab.reload()
-  wait(8ms)
-  tab
-}
-
 // Crosses the first courtyard, but first lets the word "on" of Teo's note poke into the light.
 pub fn leak_one_word(tab: BrowserTab) {
   haul(tab, 800ms)
@@ -83,23 +88,6 @@ pub fn leak_one_word(tab: BrowserTab) {
   haul(tab, 2.7s)
   wait(3s)
   haul(tab, 5s)
-}
-
-// Opens this evening for someone who has both notes' hearts on it, and a word of gossip.
-pub fn open_won_evening(number: Int) -> BrowserTab {
-  var saved = Album()
-  for earlier in 1..number { saved.record(earlier, Hearts { upper: true }, []) }
-  saved.record(number, Hearts { upper: true, lower: true }, [Scrap { text: "on", teller: :bruna }])
-  tab = open_album(saved)
-  tab.click("Earlier evening")
-  wait(1s)
-  tab
-}
-
-pub fn open_rumor(number: Int) -> BrowserTab {
-  tab = open_won_evening(number)
-  tab.click("Plant a rumor")
-  tab
 }
 
 // Presses and releases the rope by turns, at these times from now.

@@ -1,9 +1,9 @@
 import test_tabs { BrowserTab, css, wait }
-import ../player { haul, open_evening, open_game, pegs, sneak_across }
-import ../rules/album { Album }
+import ../player { haul, open_game, pegs, sneak_across }
 import ../rules/gossip { Scrap }
 import ../rules/hearts { Hearts }
 import ../rules/rumor { Thimble }
+import ../saves { album_of, both_notes, having_won, reaching }
 
 with test_tabs
 
@@ -43,7 +43,7 @@ test "opening the letters lets go of the rope and stops the clock" {
 }
 
 test "the letters run on past the courtship, and any evening can be replayed" {
-  tab = open_evening(11)
+  tab = open_game(reaching(11))
   tab.click("Letters")
   expect tab.texts(css("h3"))[8..] == ["9. The Answer", "10. The Bicycle"]
   expect tab.texts(css(".letter i")).last() == "Lend me your shameless bicycle."
@@ -99,7 +99,7 @@ test "the afterword comes once both letters are in" {
 
 test "a planted rumor outlasts a reload, with its thimble, its patches and its line" {
   set_time_limit(2m)
-  tab = player.open_rumor(1)
+  tab = player.begin_rumor_try(1)
   expect tab.count(css(".thimble")) == 0
   player.dangle_the_sock(tab)
   tab.reload()
@@ -126,7 +126,7 @@ test "an evening that's saved but can't be reached is neither counted nor listed
 }
 
 test "only an entry with both letters offers its rumor, which is played on that evening" {
-  tab = player.open_won_evening(2)
+  tab = player.replay_won_evening(2)
   tab.click("Later evening")
   tab.click("Letters")
   expect tab.texts(css(".thimbles")) == ["0 thimbles"]
@@ -137,12 +137,7 @@ test "only an entry with both letters offers its rumor, which is played on that 
 
 test "an invented evening's entry offers its rumor without a visit" {
   set_time_limit(2m)
-  var saved = Album()
-  for number in 1..=10 {
-    saved.record(number, Hearts { upper: true, lower: number == 10 }, [])
-  }
-
-  tab = player.open_album(saved)
+  tab = open_game(having_won(10))
   tab.click("Letters")
   wait(100ms)
   tab.click("Plant a rumor")
@@ -175,7 +170,7 @@ test "letting go of a Space that was hauling doesn't close the letters" {
 test "a key that was already down does nothing in the letters, and works once it's pressed again" {
   set_time_limit(3m)
   key = each("space", "enter", "escape", "tab", "r")
-  tab = player.open_won_evening(1)
+  tab = player.replay_won_evening(1)
   tab.set_frame_rate(10)
   for button in ["Close", "Replay evening 1", "Plant a rumor"] {
     for repeats in [0, 1, 5] {
@@ -272,7 +267,7 @@ fn expect_entries_fit(tab: BrowserTab) {
 
 test "the entry of a planted rumor fits the narrowest phone" {
   set_time_limit(3m)
-  tab = player.open_phone(player.album_of(7, Hearts { upper: true, lower: true }), 320, 568)
+  tab = player.open_phone(album_of(7, both_notes), 320, 568)
   tab.click("Earlier evening")
   wait(1s)
   tab.click("Plant a rumor")
@@ -284,7 +279,7 @@ test "the entry of a planted rumor fits the narrowest phone" {
 
 test "so does every entry of a save with all the hearts and thimbles of 22 evenings" {
   set_time_limit(3m)
-  var saved = player.album_of(22, Hearts { upper: true, lower: true, bell: true })
+  var saved = album_of(22, Hearts { upper: true, lower: true, bell: true })
   patches = [
     Scrap { text: "scandalous", teller: :bruna },
     Scrap { text: "accordion", teller: :pia },

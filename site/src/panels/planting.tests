@@ -2,7 +2,7 @@
 import json
 import test_tabs { BrowserTab, becomes_true, css, wait }
 import ../player {
-  dangle_the_sock, haul, open_game, open_rumor, open_won_evening, pegs, take_turns,
+  dangle_the_sock, haul, open_game, begin_rumor_try, replay_won_evening, pegs, take_turns,
 }
 import ../rules/album { Album, Memory }
 import ../rules/evening
@@ -61,7 +61,7 @@ test "a save from before there were rumors earns the offer" {
 
 test "planting a rumor wins the thimble however long it takes, and changes nothing else" {
   set_time_limit(2m)
-  tab = open_rumor(1)
+  tab = begin_rumor_try(1)
   before = saved(tab).memory(1)
   dangle_the_sock(tab)
   expect tab.is_visible("The rumor is planted") and tab.count(css(".prizes, .slip")) == 0
@@ -76,7 +76,7 @@ test "planting a rumor wins the thimble however long it takes, and changes nothi
 
 test "starting over just short of planting wins nothing, and begins another rumor try" {
   set_time_limit(2m)
-  tab = open_rumor(1)
+  tab = begin_rumor_try(1)
   before = saved(tab)
   take_turns(tab, [3s, 6.5s, 8.5s, 9.6s, 14.5s, 15s])
   tab.press("r")
@@ -87,7 +87,7 @@ test "starting over just short of planting wins nothing, and begins another rumo
 
 test "an unread word leaves a blank patch and no line, and an earlier thimble stays" {
   set_time_limit(2m)
-  tab = open_rumor(1)
+  tab = begin_rumor_try(1)
   dangle_the_sock(tab)
   before = saved(tab)
   tab.click("Try again")
@@ -99,14 +99,14 @@ test "an unread word leaves a blank patch and no line, and an earlier thimble st
 
 test "a rumor's words can come from different notes" {
   set_time_limit(2m)
-  tab = open_rumor(1)
+  tab = begin_rumor_try(1)
   take_turns(tab, [3s, 6.5s, 8.5s, 9.4s, 14.5s, 16.2s, 20.5s, 23s])
   expect tab.texts(css(".upper mark")) == ["stolen"] and tab.texts(css(".lower mark")) == ["sock"]
   expect tab.is_visible("The rumor is planted")
 }
 
 test "just holding on gives the secret away, and the verdict says to whom" {
-  tab = open_rumor(1)
+  tab = begin_rumor_try(1)
   before = saved(tab)
   haul(tab, 8.5s)
   expect tab.is_visible("A secret got out") and tab.texts(css(".patch")) == ["stolen", "sock"]
@@ -116,7 +116,7 @@ test "just holding on gives the secret away, and the verdict says to whom" {
 
 test "a quick, quiet rumor try wins neither the thimble nor the bell's heart" {
   set_time_limit(2m)
-  tab = open_rumor(1)
+  tab = begin_rumor_try(1)
   before = saved(tab)
   take_turns(tab, [3s, 6.5s, 8.5s, 13.5s])
   expect tab.texts(css(".patch")) == ["", ""] and tab.count(css("mark, .afterword")) == 0
@@ -125,7 +125,7 @@ test "a quick, quiet rumor try wins neither the thimble nor the bell's heart" {
 
 test "a button leaves the rumor, and so does changing evening or reloading" {
   set_time_limit(2m)
-  tab = open_rumor(1)
+  tab = begin_rumor_try(1)
   tab.click("Leave the rumor")
   expect not is_rumor_try(tab)
 
@@ -148,7 +148,7 @@ test "a button leaves the rumor, and so does changing evening or reloading" {
 
 test "switching just after the notes arrive doesn't carry a try over to the other kind" {
   set_time_limit(2m)
-  tab = open_won_evening(1)
+  tab = replay_won_evening(1)
   take_turns(tab, [3s, 6.5s, 8.5s, 9.6s, 14.5s, 17s])
   tab.click("Plant a rumor")
   take_turns(tab, [3s, 6.5s, 8.5s, 12.1s])
@@ -161,7 +161,7 @@ test "Show me plants each rumor, saves nothing, and hands back a fresh rumor try
   set_time_limit(3m)
   number = each(1..=10)
   told = evening.find_plot(number)?.rumor else panic("it has no rumor")
-  tab = open_rumor(number)
+  tab = begin_rumor_try(number)
   before = saved(tab)
   tab.set_frame_rate(10)
   tab.click("Show me how")
@@ -181,7 +181,7 @@ test "Show me plants each rumor, saves nothing, and hands back a fresh rumor try
 
 test "an evening opens before its rumor is checked, and says so if it has none" {
   set_time_limit(2m)
-  tab = open_won_evening(42)
+  tab = replay_won_evening(42)
   tab.reload()
   tab.click("Earlier evening")
   expect tab.texts(css(".offer")) == ["Thinking up a rumor…"]
@@ -192,7 +192,7 @@ test "an evening opens before its rumor is checked, and says so if it has none" 
 
 test "a rumor in one tab and an ordinary try in another each keep what they win" {
   set_time_limit(2m)
-  schemer = open_rumor(1)
+  schemer = begin_rumor_try(1)
   other = open_game()
   other.click("Earlier evening")
   take_turns(schemer, [3s, 6.5s, 8.5s, 9.6s, 14.5s, 16.8s])

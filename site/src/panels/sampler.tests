@@ -1,11 +1,12 @@
 import test_tabs { BoundingBox, BrowserTab, css, wait }
-import ../player { haul, open_evening, open_game, open_rumor, take_turns }
+import ../player { haul, open_game, begin_rumor_try, take_turns }
+import ../saves { reaching }
 
 with test_tabs
 
 // Holds on from this far into a try, until the verdict shows.
 fn hold_on(number: Int, from: Duration) -> BrowserTab {
-  tab = open_evening(number)
+  tab = open_game(reaching(number))
   tab.set_frame_rate(10)
   wait(from)
   haul(tab, 8.5s)
@@ -108,7 +109,7 @@ test "gossip that's already saved keeps its patches, until new gossip replaces i
 
 test "a rumor keeps a patch for each word, and is filed under its own evening" {
   set_time_limit(4m)
-  tab = open_rumor(7)
+  tab = begin_rumor_try(7)
   tab.set_frame_rate(10)
   take_turns(tab, [3s, 6.4s, 11.3s, 16.5s])
   expect tab.is_visible("The rumor is planted") and patches(tab, ".verdict") == "burn / the / sock"

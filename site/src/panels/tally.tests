@@ -1,10 +1,10 @@
 import test_tabs { css }
-import ../player { haul, open_rumor, take_turns }
+import ../player { haul, begin_rumor_try, take_turns }
 
 with test_tabs
 
 test "every copy of a rumor word or a secret is marked, and only in a rumor try" {
-  tab = open_rumor(1)
+  tab = begin_rumor_try(1)
   expect tab.texts(css(".note-card .rumor")) == ["stolen", "sock.", "sock"]
   expect tab.texts(css(".writing .marking.rumor + text")) == ["stolen", "sock.", "sock"]
   expect tab.texts(css(".note-card .secret")) == ["confess."]
@@ -17,7 +17,7 @@ test "every copy of a rumor word or a secret is marked, and only in a rumor try"
 
 test "a word is ticked off as soon as it lands, which doesn't alarm the sweethearts" {
   set_time_limit(2m)
-  tab = open_rumor(1)
+  tab = begin_rumor_try(1)
   calm = tab.count(css("ellipse"))
   take_turns(tab, [3s, 6.5s, 8.5s, 9.6s, 11.9s])
   expect tab.count(css(".tally .read")) == 0
@@ -28,7 +28,7 @@ test "a word is ticked off as soon as it lands, which doesn't alarm the sweethea
 }
 
 test "a secret shows as soon as it slips, and both sweethearts gape" {
-  tab = open_rumor(1)
+  tab = begin_rumor_try(1)
   calm = tab.count(css("ellipse"))
   haul(tab, 2.2s)
   expect tab.texts(css(".tally .word:has([aria-label='has slipped'])")) == ["confess"]
@@ -37,7 +37,7 @@ test "a secret shows as soon as it slips, and both sweethearts gape" {
 
 test "hearts fly up for a planted rumor, and not for notes that were meant to be read" {
   set_time_limit(2m)
-  tab = open_rumor(1)
+  tab = begin_rumor_try(1)
   player.sneak_across(tab)
   expect tab.count(css(".flutter")) == 0
   tab.click("Try again")

@@ -1,9 +1,9 @@
 import test_tabs { BrowserTab, css, wait }
-import ../player { haul, open_game, pegs, sneak_across }
+import ../player { expect_on_screen, haul, open_game, pegs, sneak_across }
 import ../rules/cast { Resident }
 import ../rules/evening { Evening }
-import ../rules/hearts { Hearts }
 import ../rules/routine { second }
+import ../saves { reaching }
 
 with test_tabs
 
@@ -57,7 +57,7 @@ test "a press that outlasts the haul button doesn't haul the next try" {
 }
 
 test "the tellers share out the gossip between them" {
-  tab = player.open_evening(9)
+  tab = open_game(reaching(9))
   haul(tab, 8.5s)
   quotes = tab.texts(css(".tellers q"))
   told = quotes.flat_map(
@@ -68,7 +68,7 @@ test "the tellers share out the gossip between them" {
 }
 
 test "the verdict has every glimpsed word in order, and quotes each from its own reader" {
-  tab = player.open_evening(9)
+  tab = open_game(reaching(9))
   haul(tab, 8.5s)
   var attempt = Evening(9).checked.crossing(3 * second)
   while not attempt.has_arrived() { attempt.tick(true) }
@@ -117,17 +117,16 @@ test "the verdict can be put aside to look at the marks, and brought back by the
 }
 
 fn hold_on_by_touch(evening: Int, width: Int, height: Int) -> BrowserTab {
-  tab = player.open_phone(player.album_of(evening - 1, Hearts { upper: true }), width, height)
+  tab = player.open_phone(reaching(evening), width, height)
   tab.finger_down(css(".stage"), 100.0, 100.0)
   wait(8.5s)
   tab.finger_up()
   tab
 }
 
-fn expect_on_screen(tab: BrowserTab, selector: Str, height: Int) {
-  for box in tab.bounding_boxes(css(selector)) {
-    expect box.y.round() >= 0.0 and (box.y + box.height).round() <= F64(height)
-  }
+fn expect_headline_and_hearts(tab: BrowserTab, height: Int) {
+  expect_on_screen(tab, ".verdict h2", height)
+  expect_on_screen(tab, ".prizes li", height, count: 3)
 }
 
 test "a long verdict opens at its headline and hearts, and Enter still tries again" {
@@ -135,7 +134,7 @@ test "a long verdict opens at its headline and hearts, and Enter still tries aga
   tab = hold_on_by_touch(4, 844, 390)
   expect tab.is_visible("The whole courtyard is talking")
   expect tab.count(css(".prizes li:not(.won)")) == 3
-  expect_on_screen(tab, ".verdict h2, .prizes li", 390)
+  expect_headline_and_hearts(tab, 390)
 
   tab.press("enter")
   expect tab.count(css(".verdict")) == 0 and pegs(tab) == (180, 1020)
@@ -145,16 +144,16 @@ test "a long verdict opens at its headline and hearts, and Enter still tries aga
 test "a long verdict that's been put aside comes back at its headline and hearts" {
   set_time_limit(2m)
   tab = hold_on_by_touch(9, 390, 664)
-  expect_on_screen(tab, ".verdict h2, .prizes li", 664)
+  expect_headline_and_hearts(tab, 664)
   tab.click("Look at the courtyard")
   tab.click("Show the verdict")
   wait(500ms)
-  expect_on_screen(tab, ".verdict h2, .prizes li", 664)
+  expect_headline_and_hearts(tab, 664)
 }
 
 test "lifting a finger that hauled on into the verdict leaves the keyboard with its main button" {
   set_time_limit(2m)
-  tab = player.open_phone(player.album_of(0, Hearts {}), 390, 664)
+  tab = player.open_phone(reaching(1), 390, 664)
   tab.finger_down(css(each(".picture", "#haul")), 100.0, 30.0)
   wait(8.5s)
   tab.finger_up()

@@ -5,6 +5,7 @@ import ../player
 import ../rules/evening { Evening }
 import ../rules/routine { second }
 import ../rules/sight { Point }
+import ../saves { reaching }
 import ./outlines
 
 with test_tabs
@@ -98,7 +99,7 @@ fn expect_note(tab: BrowserTab, attempt: Crossing, strand: Strand) {
 test "every window, beam, sheet and word is drawn as the rules have it" {
   set_time_limit(3m)
   number = each(1..=11)
-  tab = player.open_evening(number)
+  tab = player.open_game(reaching(number))
   var attempt = begin(number)
   for (is_hauling, time) in [(true, 1.7s), (false, 1.2s), (true, 2.2s)] {
     play(tab, edit attempt, is_hauling, time)
@@ -109,7 +110,7 @@ test "every window, beam, sheet and word is drawn as the rules have it" {
 }
 
 test "each word that's read is traced from its reader's eye, and repeated at their window" {
-  tab = player.open_evening(9)
+  tab = player.open_game(reaching(9))
   var attempt = begin(9)
   var most_at_once = 0
   for _ in 0..12 {
@@ -155,7 +156,7 @@ fn is_centered(box: BoundingBox, spot: Point) -> Bool {
 test "a real browser lays the fullest courtyards out as the rules have them" {
   set_time_limit(2m)
   number = each(8, 9)
-  tab = player.open_evening(number)
+  tab = player.open_game(reaching(number))
   var attempt = begin(number)
   courtyard = attempt.courtyard
 
