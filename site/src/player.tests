@@ -98,6 +98,3 @@ pub fn take_turns(tab: BrowserTab, turns: [Duration]) {
     now = turn
   }
 }
-
-// In the first courtyard, this lets Signora Bruna read Mira's "stolen", "back?" and "sock."
-pub fn dangle_the_sock(tab: BrowserTab) { take_turns(tab, [3s, 6.5s, 8.5s, 9.6s, 14.5s, 18s]) }

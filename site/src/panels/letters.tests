@@ -1,5 +1,6 @@
 import test_tabs { BrowserTab, css, wait }
-import ../player { haul, open_game, pegs, sneak_across }
+import ../player { haul, open_game, pegs, sneak_across, take_turns }
+import ../routes { burn_the_sock, stolen_sock }
 import ../rules/gossip { Scrap }
 import ../rules/hearts { Hearts }
 import ../rules/rumor { Thimble }
@@ -101,7 +102,7 @@ test "a planted rumor outlasts a reload, with its thimble, its patches and its l
   set_time_limit(2m)
   tab = player.begin_rumor_try(1)
   expect tab.count(css(".thimble")) == 0
-  player.dangle_the_sock(tab)
+  take_turns(tab, stolen_sock.to_verdict())
   tab.reload()
   expect tab.count(css(".picker .thimble")) == 0
   tab.click("Earlier evening")
@@ -271,7 +272,7 @@ test "the entry of a planted rumor fits the narrowest phone" {
   tab.click("Earlier evening")
   wait(1s)
   tab.click("Plant a rumor")
-  player.take_turns(tab, [3s, 6.4s, 11.3s, 16.5s])
+  take_turns(tab, burn_the_sock.to_verdict())
   tab.reload()
   expect_entries_fit(tab)
   expect tab.texts(css(".exchange:has(.thimble) h3")) == ["7. The Confession"]

@@ -1,9 +1,7 @@
-// Times count from the start of a try on the first evening, when Signora Bruna's shutters open.
 import json
 import test_tabs { BrowserTab, becomes_true, css, wait }
-import ../player {
-  dangle_the_sock, haul, open_game, begin_rumor_try, replay_won_evening, pegs, take_turns,
-}
+import ../player { haul, open_game, begin_rumor_try, replay_won_evening, pegs, take_turns }
+import ../routes { only_stolen, stolen_and_his_sock, stolen_sock, unseen }
 import ../rules/album { Album, Memory }
 import ../rules/evening
 import ../rules/gossip { Scrap }
@@ -36,7 +34,7 @@ test "the rumor's hauling in an ordinary try wins Teo's heart and no thimble, an
   tab = open_game()
   player.leak_one_word(tab)
   tab.click("Try again")
-  dangle_the_sock(tab)
+  take_turns(tab, stolen_sock.to_verdict())
   expect tab.texts(css("li.won")) == ["Teo's note unseen"]
   expect tab.texts(css(".patch")) == ["stolen", "sock", "back"]
   expect saved(tab).memory(1).thimble is none
@@ -63,7 +61,7 @@ test "planting a rumor wins the thimble however long it takes, and changes nothi
   set_time_limit(2m)
   tab = begin_rumor_try(1)
   before = saved(tab).memory(1)
-  dangle_the_sock(tab)
+  take_turns(tab, stolen_sock.to_verdict())
   expect tab.is_visible("The rumor is planted") and tab.count(css(".prizes, .slip")) == 0
   expect tab.texts(css("mark")) == ["stolen", "sock.", "back?"]
   expect tab.texts(css(".patch")) == ["stolen", "sock"]
@@ -78,7 +76,7 @@ test "starting over just short of planting wins nothing, and begins another rumo
   set_time_limit(2m)
   tab = begin_rumor_try(1)
   before = saved(tab)
-  take_turns(tab, [3s, 6.5s, 8.5s, 9.6s, 14.5s, 15s])
+  take_turns(tab, stolen_sock.just_short())
   tab.press("r")
   wait(5s)
   expect is_rumor_try(tab) and pegs(tab) == (180, 1020) and tab.count(css("mark")) == 0
@@ -88,10 +86,10 @@ test "starting over just short of planting wins nothing, and begins another rumo
 test "an unread word leaves a blank patch and no line, and an earlier thimble stays" {
   set_time_limit(2m)
   tab = begin_rumor_try(1)
-  dangle_the_sock(tab)
+  take_turns(tab, stolen_sock.to_verdict())
   before = saved(tab)
   tab.click("Try again")
-  take_turns(tab, [3s, 6.5s, 8.5s, 9.4s, 14.5s, 19s])
+  take_turns(tab, only_stolen.to_verdict())
   expect tab.is_visible("The rumor didn't take") and tab.texts(css("mark")) == ["stolen"]
   expect tab.texts(css(".patch")) == ["stolen", ""] and tab.count(css(".afterword")) == 0
   expect saved(tab) == before and before.thimble_count() == 1
@@ -100,7 +98,7 @@ test "an unread word leaves a blank patch and no line, and an earlier thimble st
 test "a rumor's words can come from different notes" {
   set_time_limit(2m)
   tab = begin_rumor_try(1)
-  take_turns(tab, [3s, 6.5s, 8.5s, 9.4s, 14.5s, 16.2s, 20.5s, 23s])
+  take_turns(tab, stolen_and_his_sock.to_verdict())
   expect tab.texts(css(".upper mark")) == ["stolen"] and tab.texts(css(".lower mark")) == ["sock"]
   expect tab.is_visible("The rumor is planted")
 }
@@ -118,7 +116,7 @@ test "a quick, quiet rumor try wins neither the thimble nor the bell's heart" {
   set_time_limit(2m)
   tab = begin_rumor_try(1)
   before = saved(tab)
-  take_turns(tab, [3s, 6.5s, 8.5s, 13.5s])
+  take_turns(tab, unseen.to_verdict())
   expect tab.texts(css(".patch")) == ["", ""] and tab.count(css("mark, .afterword")) == 0
   expect saved(tab) == before and tab.count(css(".picker .won")) == 2
 }
@@ -149,9 +147,9 @@ test "a button leaves the rumor, and so does changing evening or reloading" {
 test "switching just after the notes arrive doesn't carry a try over to the other kind" {
   set_time_limit(2m)
   tab = replay_won_evening(1)
-  take_turns(tab, [3s, 6.5s, 8.5s, 9.6s, 14.5s, 17s])
+  take_turns(tab, stolen_sock.just_across())
   tab.click("Plant a rumor")
-  take_turns(tab, [3s, 6.5s, 8.5s, 12.1s])
+  take_turns(tab, unseen.just_across())
   tab.click("Leave the rumor")
   wait(2s)
   expect saved(tab).thimble_count() == 0 and tab.count(css(".picker .won")) == 2
@@ -195,9 +193,9 @@ test "a rumor in one tab and an ordinary try in another each keep what they win"
   schemer = begin_rumor_try(1)
   other = open_game()
   other.click("Earlier evening")
-  take_turns(schemer, [3s, 6.5s, 8.5s, 9.6s, 14.5s, 16.8s])
+  take_turns(schemer, stolen_sock.just_short())
   other.click("Start over")
-  take_turns(other, [3s, 6.5s, 8.5s, 11.9s])
+  take_turns(other, unseen.just_short())
   for tab in [schemer, other] { tab.key_down("space") }
   wait(2s)
   expect saved(schemer).thimble_count() == 1 and saved(schemer).memory(1).hearts.count() == 3

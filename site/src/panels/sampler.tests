@@ -1,5 +1,6 @@
 import test_tabs { BoundingBox, BrowserTab, css, wait }
 import ../player { haul, open_game, begin_rumor_try, take_turns }
+import ../routes { burn_the_sock }
 import ../saves { reaching }
 
 with test_tabs
@@ -111,7 +112,7 @@ test "a rumor keeps a patch for each word, and is filed under its own evening" {
   set_time_limit(4m)
   tab = begin_rumor_try(7)
   tab.set_frame_rate(10)
-  take_turns(tab, [3s, 6.4s, 11.3s, 16.5s])
+  take_turns(tab, burn_the_sock.to_verdict())
   expect tab.is_visible("The rumor is planted") and patches(tab, ".verdict") == "burn / the / sock"
 
   reopen_letters(tab)

@@ -1,5 +1,6 @@
 import test_tabs { css }
 import ../player { haul, begin_rumor_try, take_turns }
+import ../routes { stolen_sock }
 
 with test_tabs
 
@@ -19,7 +20,9 @@ test "a word is ticked off as soon as it lands, which doesn't alarm the sweethea
   set_time_limit(2m)
   tab = begin_rumor_try(1)
   calm = tab.count(css("ellipse"))
-  take_turns(tab, [3s, 6.5s, 8.5s, 9.6s, 11.9s])
+
+  // Signora Bruna looks out at 12 seconds.
+  take_turns(tab, stolen_sock.until(11.9s))
   expect tab.count(css(".tally .read")) == 0
   test_tabs.wait(200ms)
   expect tab.texts(css(".tally .word:has([aria-label='has landed'])")) == ["stolen"]
@@ -41,6 +44,6 @@ test "hearts fly up for a planted rumor, and not for notes that were meant to be
   player.sneak_across(tab)
   expect tab.count(css(".flutter")) == 0
   tab.click("Try again")
-  player.dangle_the_sock(tab)
+  take_turns(tab, stolen_sock.to_verdict())
   expect tab.count(css(".flutter")) == 14
 }

@@ -1,12 +1,10 @@
-import ./courtyard { Courtyard, Neighbor }
 import ./evening { Evening }
 import ./line { Strand }
-import ./note { Note }
 import ./routine
-import ./samples { bruna, run, yard }
+import ./samples { bruna, dangle, nino, run, yard }
 
 test "two neighbors who look at once each bring their own words" {
-  var crossing = Crossing(yard([bruna, Neighbor { ..bruna, who: :nino }], []), phase: 360)
+  var crossing = Crossing(yard([bruna, nino], []), phase: 360)
   run(edit crossing, true, 210)
   expect overheard(crossing).is_empty()
 
@@ -25,39 +23,17 @@ test "a word loses its punctuation, and nothing else" {
 }
 
 test "a word is told as often as it's written, however long it hangs in view" {
-  courtyard = Courtyard {
-    ..yard([bruna], []),
-    upper_note: Note("yes yes"),
-    lower_note: Note("yes soup"),
-  }
-
-  var crossing = Crossing(courtyard, phase: 360)
-  run(edit crossing, true, 210)
-  run(edit crossing, false, 2000)
+  crossing = dangle([bruna], "yes yes", "yes soup")
   expect overheard(crossing).map(it => it.text) == ["yes", "yes", "yes", "soup"]
-}
-
-// Both notes hang in front of Signora Bruna until she has read them, all but the word "hidden".
-fn dangle(upper: Str, lower: Str) -> Crossing {
-  var notes = [Note(upper), Note(lower)]
-  for edit paper in notes {
-    for edit word in paper.words {
-      if word.text == "hidden" { word.middle.y = 1000 }
-    }
-  }
-
-  courtyard = Courtyard { ..yard([bruna], []), upper_note: notes[0], lower_note: notes[1] }
-  var crossing = Crossing(courtyard, phase: 360)
-  run(edit crossing, true, 210)
-  run(edit crossing, false, 2000)
-  crossing
 }
 
 fn sampler(scraps: [Scrap]) -> List<Text> {
   patches(scraps).map(patch => patch.map(it => it.spoken()).join(" "))
 }
 
-fn sew(upper: Str, lower: Str) -> Text { sampler(overheard(dangle(upper, lower))).join(" / ") }
+fn sew(upper: Str, lower: Str) -> Text {
+  sampler(overheard(dangle([bruna], upper, lower))).join(" / ")
+}
 
 test "each little word joins the next, whatever its capitals" {
   little = each("a", "the", "my", "your", "at", "in", "of", "on", "A", "The", "YOUR")

@@ -3,7 +3,7 @@ import ./evening { Evening }
 const sock = Rumor { words: ["stolen", "sock"], secrets: ["confess"], outcome: "" }
 
 // The second haul leaves "stolen" and "sock" in the light, if it ends from tick 569 to tick 593.
-fn dangle(until: Int) -> List<Int> { [180, 390, 510, until, 870] }
+fn sock_turns(until: Int) -> List<Int> { [180, 390, 510, until, 870] }
 
 test "a plan hauls from each press to its release, and holds the last all the way" {
   plan = plan_of([722, 724, 727])
@@ -24,8 +24,8 @@ test "a crossing passes only with a tenth of a second to spare on both sides" {
     (593, true, false),
     (594, false, false),
   )
-  expect plants(checked.courtyard, sock, dangle(until)) == is_planted
-  expect (check(checked, sock, dangle(until)) is not none) == is_fair
+  expect plants(checked.courtyard, sock, sock_turns(until)) == is_planted
+  expect (check(checked, sock, sock_turns(until)) is not none) == is_fair
 }
 
 test "a rumor is refused if holding on plants it from just over one start in ten" {
@@ -47,5 +47,5 @@ test "a rumor needs two or three different words from the notes, and one or two 
     Rumor { ..sock, secrets: ["sock"] },
     Rumor { ..sock, secrets: ["confess", "dropped", "purpose"] },
   )
-  expect not is_well_formed(checked.courtyard, odd) and check(checked, odd, dangle(580)) is none
+  expect not is_well_formed(checked.courtyard, odd) and check(checked, odd, sock_turns(580)) is none
 }

@@ -1,6 +1,4 @@
-import ./courtyard { Courtyard, Neighbor }
-import ./note { Note }
-import ./samples { bruna, run, yard }
+import ./samples { bruna, dangle, nino, run }
 
 const dove = Rumor {
   words: ["soup", "dove"],
@@ -8,18 +6,8 @@ const dove = Rumor {
   outcome: "Nobody stays to supper.",
 }
 
-// Both notes hang in front of Signora Bruna and Little Nino until every word has been read.
-fn dangle(upper: Str, lower: Str) -> Crossing {
-  watched = yard([bruna, Neighbor { ..bruna, who: :nino }], [])
-  courtyard = Courtyard { ..watched, upper_note: Note(upper), lower_note: Note(lower) }
-  var crossing = Crossing(courtyard, phase: 360)
-  run(edit crossing, true, 210)
-  run(edit crossing, false, 300)
-  crossing
-}
-
 fn deliver(upper: Str, lower: Str) -> Crossing {
-  var crossing = dangle(upper, lower)
+  var crossing = dangle([bruna, nino], upper, lower)
   run(edit crossing, true, 210)
   crossing
 }
@@ -31,7 +19,7 @@ test "words match by spelling, whatever their capitals and closing punctuation" 
 }
 
 test "a rumor is planted only on arrival, and is stitched in its own order" {
-  expect dove.thimble(dangle("Dove! a", "b soup")) is none
+  expect dove.thimble(dangle([bruna, nino], "Dove! a", "b soup")) is none
   expect dove.thimble(deliver("Dove! a", "b soup")) == Thimble {
     patches: [Scrap { text: "soup", teller: :nino }, Scrap { text: "dove", teller: :bruna }],
     outcome: "Nobody stays to supper.",

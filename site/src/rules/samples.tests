@@ -13,6 +13,9 @@ pub const bruna = Neighbor {
   gaze: Cone { eye: Point { x: 600, y: 131 }, far_y: 531, left: 400, right: 800 },
 }
 
+// He shares her window and her routine.
+pub const nino = Neighbor { ..bruna, who: :nino }
+
 // It hides the left half of her view.
 pub const left_sheet = Sheet { cloth: Cloth { left: 400, top: 270, right: 600, bottom: 470 } }
 
@@ -23,4 +26,20 @@ pub fn yard(neighbors: [Neighbor], sheets: [Sheet]) -> Courtyard {
 
 pub fn run(edit crossing: Crossing, is_hauling: Bool, ticks: Int) {
   for _ in 0..ticks { crossing.tick(is_hauling) }
+}
+
+// Both notes hang in mid-crossing until the neighbors have read them, all but the word "hidden".
+pub fn dangle(neighbors: [Neighbor], upper: Str, lower: Str) -> Crossing {
+  var notes = [Note(upper), Note(lower)]
+  for edit paper in notes {
+    for edit word in paper.words {
+      if word.text == "hidden" { word.middle.y = 1000 }
+    }
+  }
+
+  courtyard = Courtyard { ..yard(neighbors, []), upper_note: notes[0], lower_note: notes[1] }
+  var crossing = Crossing(courtyard, phase: 360)
+  run(edit crossing, true, 210)
+  run(edit crossing, false, 2000)
+  crossing
 }
