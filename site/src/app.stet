@@ -5,8 +5,10 @@ import ./panels/letters { Letters }
 import ./panels/masthead { Masthead }
 import ./panels/verdict { Verdict }
 import ./picture/stage { Stage }
+import ./rules/aim { Aim }
 import ./rules/album { Album }
 import ./rules/crossing { Crossing }
+import ./rules/evening { Evening }
 import ./rules/gossip
 import ./rules/hearts
 import ./rules/plot
@@ -30,12 +32,14 @@ claim before Album.plant(_, _, won) {
 
 // Only a person's own ordinary try is recorded, and only their own rumor try plants.
 claim never uses Album.record except [game.save_hearts]
-claim before game.save_hearts() { game.rumor is none and not game.is_demonstration }
+claim before game.save_hearts() { game.aim is :secrecy and not game.is_demonstration }
 
 claim never uses Album.plant except [game.save_thimble]
 
 claim before game.save_thimble(won) {
-  game.rumor?.thimble(game.attempt) == won and not game.is_demonstration
+  game.aim is :planting(plot)
+    and plot.rumor.thimble(game.attempt) == won
+    and not game.is_demonstration
 }
 
 fn press(event: KeyEvent) {
@@ -56,24 +60,21 @@ fn release(event: KeyEvent) {
   hands.release(:key(event.key))
 }
 
+table hint(aim: Aim, is_demonstration: Bool, tonight: Evening) -> Str {
+  :secrecy     | false | _ => tonight.hint
+  :secrecy     | true  | _ => "Here is one safe way across. Press at any time to take your own turn."
+  :planting(_) | false | _ => "Let the neighbors read each ringed word, but no blacked-out secret."
+  :planting(_) | true  | _ => "Here is one way to plant it. Press at any time to take your own turn."
+}
+
 view Page() {
   <main id="top" on.keydown={press(event)} on.keyup={release(event)}>
     <Masthead/>
-    <p class="hint" role="status">
-      if game.is_demonstration and game.is_rumor_try {
-        "Here is one way to plant it. Press at any time to take your own turn."
-      } else if game.is_demonstration {
-        "Here is one safe way across. Press at any time to take your own turn."
-      } else if game.is_rumor_try {
-        "Let the neighbors read each ringed word, but no blacked-out secret."
-      } else {
-        {game.tonight.hint}
-      }
-    </p>
+    <p class="hint" role="status">{hint(game.aim, game.is_demonstration, game.tonight)}</p>
     <div class="play">
       <div class="picture">
         <Handle>
-          <Stage attempt={game.attempt} told={game.rumor} is_caught={game.is_caught}/>
+          <Stage attempt={game.attempt} aim={game.aim}/>
         </Handle>
       </div>
       if game.shows_verdict { <Verdict/> } else { <Desk/> }

@@ -2,6 +2,7 @@
 import browser
 import storage
 import ./hands
+import ./rules/aim { Aim }
 import ./rules/album { Album }
 import ./rules/crossing { Crossing }
 import ./rules/evening { Evening }
@@ -29,18 +30,21 @@ pub var is_demonstration = false
 pub var shows_verdict = false
 pub var shows_letters = false
 
-// This is none in an ordinary try.
-var afoot: Plot? = none
-pub live rumor = @afoot?.rumor
-pub live is_rumor_try = @afoot is not none
+pub var aim: Aim = :secrecy
+pub live is_rumor_try = @aim is :planting(_)
+pub live is_success = @aim.is_met_by(@attempt)
 
-// Something has been read that the sweethearts meant to hide.
-pub live is_caught = (@rumor?.slips(@attempt).size else @attempt.glimpses.size) > 0
+// A rumor try has no bell.
+pub live is_past_bell = @aim is :secrecy and @attempt.elapsed > @tonight.checked.bell()
 
 pub live hearts_won = hearts.earned(@attempt, @tonight.checked.bell())
 pub live can_go_on = @tonight.number < @memories.latest()
 
-live plan = @afoot?.plan() else @tonight.checked.plan
+live plan = match @aim {
+  :secrecy => @tonight.checked.plan
+  :planting(plot) => plot.plan()
+}
+
 pub live is_hauling = if @is_demonstration { @plan.says_haul(@attempt) } else { hands.is_holding }
 
 pub fn visit(number: Int) {
@@ -48,15 +52,15 @@ pub fn visit(number: Int) {
   leave_rumor()
 }
 
-pub fn plant_rumor(number: Int, found: Plot) {
+pub fn plant_rumor(number: Int, plot: Plot) {
   close_letters()
   if number != @tonight.number { @tonight = Evening(number) }
-  @afoot = found
+  @aim = :planting(plot)
   start_over()
 }
 
 pub fn leave_rumor() {
-  @afoot = none
+  @aim = :secrecy
   start_over()
 }
 
@@ -72,7 +76,11 @@ task take_over {
 }
 
 fn begin(lead: Int, follows_plan: Bool) {
-  @attempt = @afoot?.crossing(lead) else @tonight.checked.crossing(lead)
+  @attempt = match @aim {
+    :secrecy => @tonight.checked.crossing(lead)
+    :planting(plot) => plot.crossing(lead)
+  }
+
   @is_demonstration = follows_plan
   @shows_verdict = false
   hands.release_all()
@@ -104,10 +112,9 @@ task finish {
 }
 
 fn remember() {
-  if @rumor is none {
-    save_hearts()
-  } else if @rumor?.thimble(@attempt) is some(won) {
-    save_thimble(won)
+  match @aim {
+    :secrecy => save_hearts()
+    :planting(plot) => if plot.rumor.thimble(@attempt) is some(won) { save_thimble(won) }
   }
 }
 

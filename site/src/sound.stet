@@ -66,7 +66,7 @@ task gasp_at_words {
   restart on @words_read
 
   latest = game.attempt.glimpses.last() else return
-  play(if game.rumor?.role(latest.word.text) == :rumor { wink } else { gasp }, 0.06, 0.15)
+  play(if game.aim.role(latest.word.text) == :rumor { wink } else { gasp }, 0.06, 0.15)
 }
 
 // Several shutters can stir at once. The last to begin has the longest to go before it opens.
@@ -82,7 +82,7 @@ task rattle_shutters {
 }
 
 task ring_supper_bell {
-  run while not game.is_rumor_try and game.attempt.elapsed > game.tonight.checked.bell()
+  run while game.is_past_bell
 
   play([-5, 7, 10], 0.0, 2.5)
 }
@@ -90,8 +90,7 @@ task ring_supper_bell {
 task greet_notes {
   run while game.attempt.has_arrived()
 
-  is_won = game.rumor?.is_planted_by(game.attempt) else (@words_read == 0)
-  play(if is_won { arrival } else { scandal }, 0.14, 1.0)
+  play(if game.is_success { arrival } else { scandal }, 0.14, 1.0)
 }
 
 // `gap` and `length` are in seconds.

@@ -29,10 +29,9 @@ pub view Desk() {
         </Handle>
       </div>
       if @has_switch { <div class="rumor-switch"><RumorSwitch/></div> }
-      if game.rumor is some(told) {
-        <Tally told={told} attempt={game.attempt}/>
-      } else {
-        <SupperClock/>
+      match game.aim {
+        :secrecy => <SupperClock/>
+        :planting(plot) => <Tally rumor={plot.rumor} attempt={game.attempt}/>
       }
     </div>
     <NoteCard attempt={game.attempt} strand={:lower}/>
@@ -42,7 +41,7 @@ pub view Desk() {
 view SupperClock() {
   bell = game.tonight.checked.bell()
 
-  <p class="clock" class.late={game.attempt.elapsed > bell}>
+  <p class="clock" class.late={game.is_past_bell}>
     <span class="elapsed">"{routine.seconds(game.attempt.elapsed)} s"</span>
     <span class="bell"><Icon name={icons.bell}/>"Supper bell at {bell / routine.second} s"</span>
   </p>
@@ -60,7 +59,7 @@ pub view NoteCard(attempt: Crossing, strand: Strand) {
     </figcaption>
     <p>
       for i, word in attempt.courtyard.note(strand).words key i {
-        role = game.rumor?.role(word.text) else :plain
+        role = game.aim.role(word.text)
         <span class="word {role.name}">
           if attempt.was_read(strand, word) { <mark>{word.text}</mark> } else { {word.text} }
         </span>

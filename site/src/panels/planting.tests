@@ -158,15 +158,15 @@ test "switching just after the notes arrive doesn't carry a try over to the othe
 test "Show me plants each rumor, saves nothing, and hands back a fresh rumor try" {
   set_time_limit(3m)
   number = each(1..=10)
-  told = evening.find_plot(number)?.rumor else panic("it has no rumor")
+  plot = evening.find_plot(number) else panic("it has no rumor")
   tab = begin_rumor_try(number)
   before = saved(tab)
   tab.set_frame_rate(10)
   tab.click("Show me how")
   expect becomes_true(25s, () => pegs(tab) == (1020, 180))
   seen = tab.texts(css("mark"))
-  expect told.words.all(word => rumor.is_among(word, seen))
-  expect not told.secrets.any(word => rumor.is_among(word, seen))
+  expect plot.rumor.words.all(word => rumor.is_among(word, seen))
+  expect not plot.rumor.secrets.any(word => rumor.is_among(word, seen))
 
   wait(1.5s)
   expect is_rumor_try(tab) and pegs(tab) == (180, 1020) and saved(tab) == before

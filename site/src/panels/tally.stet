@@ -3,17 +3,17 @@ import icons { Icon }
 import ../rules/crossing { Crossing }
 import ../rules/rumor { Role, Rumor }
 
-pub view Tally(told: Rumor, attempt: Crossing) {
+pub view Tally(rumor: Rumor, attempt: Crossing) {
   <div class="tally" role="status">
     <p>
       <span class="label">"Rumor"</span>
-      for word in told.words { <Tag word={word} role={:rumor} attempt={attempt}/> }
+      for word in rumor.words { <Tag word={word} role={:rumor} attempt={attempt}/> }
     </p>
     <p>
       <span class="label">
-        if told.secrets.size == 1 { "Secret" } else { "Secrets" }
+        if rumor.secrets.size == 1 { "Secret" } else { "Secrets" }
       </span>
-      for word in told.secrets { <Tag word={word} role={:secret} attempt={attempt}/> }
+      for word in rumor.secrets { <Tag word={word} role={:secret} attempt={attempt}/> }
     </p>
   </div>
 }

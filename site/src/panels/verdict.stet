@@ -17,7 +17,7 @@ table headline(upper_is_kept: Bool, lower_is_kept: Bool) -> Str {
   _     | _     => "One secret kept, one let slip"
 }
 
-table rumor_headline(is_planted: Bool, has_slipped: Bool) -> Str {
+table rumor_headline(is_planted: Bool, is_spoiled: Bool) -> Str {
   true  | _     => "The rumor is planted"
   false | true  => "A secret got out"
   false | false => "The rumor didn't take"
@@ -38,49 +38,49 @@ pub view Verdict() {
     </div>
   } else {
     <section class="verdict sheet-of-paper" aria-label="How the evening went">
-      if game.rumor is some(told) { <Planting told={told}/> } else { <Secrecy/> }
+      match game.aim {
+        :secrecy => <OrdinaryVerdict/>
+        :planting(plot) => <RumorVerdict rumor={plot.rumor}/>
+      }
+      <Choices/>
       <button class="link look" on.click={put_aside()}>"Look at the courtyard"</button>
     </section>
   }
 }
 
-view Secrecy() {
+view OrdinaryVerdict() {
   won = game.hearts_won
   scraps = gossip.overheard(game.attempt)
 
   <Headline text={headline(won.upper, won.lower)}/>
   <Prizes won={won}/>
   <Notes/>
-  if scraps.is_empty() {
+  if game.is_success {
     <p class="afterword">{game.tonight.afterword}</p>
   } else {
     <Sampler title="This evening's gossip" scraps={scraps}/>
     <Tellers scraps={scraps}/>
   }
-  <Choices is_success={scraps.is_empty()}/>
 }
 
-view Planting(told: Rumor) {
-  won = told.thimble(game.attempt)
-  slips = told.slips(game.attempt)
+view RumorVerdict(rumor: Rumor) {
   patches: List<List<Scrap>> =
-    told.patches(game.attempt).map(it => if it is some(scrap) { [scrap] } else { [] })
+    rumor.patches(game.attempt).map(it => if it is some(scrap) { [scrap] } else { [] })
 
-  <Headline text={rumor_headline(won is not none, not slips.is_empty())}/>
-  if won is not none {
+  <Headline text={rumor_headline(game.is_success, game.aim.is_spoiled_by(game.attempt))}/>
+  if game.is_success {
     <p class="thimbles"><ThimbleIcon/>"This evening's thimble is yours"</p>
   }
   <Notes/>
   <Patchwork title="The rumor" patches={patches}/>
-  for i, slip in slips key i {
+  for i, slip in rumor.slips(game.attempt) key i {
     <p class="slip">
       <b style.color={slip.teller.color}>{slip.teller.title}</b>
       " read the secret: "
       <q>{slip.spoken()}</q>
     </p>
   }
-  if won is some(thimble) { <p class="afterword">{thimble.outcome}</p> }
-  <Choices is_success={won is not none}/>
+  if rumor.thimble(game.attempt) is some(thimble) { <p class="afterword">{thimble.outcome}</p> }
 }
 
 // Focusing the main button scrolls down to it, which in a long verdict would hide how the try went.
@@ -122,7 +122,9 @@ view Prize(is_won: Bool, label: Str) {
   </li>
 }
 
-view Choices(is_success: Bool) {
+view Choices() {
+  is_success = game.is_success
+
   <div class="choices">
     <button class.primary={not is_success} autofocus={not is_success} on.click={game.start_over()}>
       "Try again"

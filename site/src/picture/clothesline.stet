@@ -1,8 +1,9 @@
 // The loop of rope, its pulleys and the two notes.
+import ../rules/aim { Aim }
 import ../rules/crossing { Crossing }
 import ../rules/line { Hauled, Strand }
 import ../rules/note { Word }
-import ../rules/rumor { Role, Rumor }
+import ../rules/rumor { Role }
 
 const left_axle = 84
 const right_axle = 1116
@@ -52,12 +53,12 @@ pub view Paper(attempt: Crossing, strand: Strand) {
   </g>
 }
 
-pub view Writing(attempt: Crossing, strand: Strand, told: Rumor?) {
+pub view Writing(attempt: Crossing, strand: Strand, aim: Aim) {
   peg = strand.peg(attempt.hauled)
 
   <g class="writing {strand.name}" transform="translate({peg.x} {peg.y})">
     for i, word in attempt.courtyard.note(strand).words key i {
-      role = told?.role(word.text) else :plain
+      role = aim.role(word.text)
       is_read = attempt.was_read(strand, word)
       if role != :plain { <Marking word={word} role={role} is_read={is_read}/> }
       <text

@@ -1,8 +1,8 @@
 // The whole picture. The scenery has an <svg> to itself, so that it isn't repainted at each frame.
+import ../rules/aim { Aim }
 import ../rules/building { Floor }
 import ../rules/crossing { Crossing }
 import ../rules/line { Strand }
-import ../rules/rumor { Rumor }
 import ./clothesline { Paper, Rope, Writing }
 import ./laundry { Washing }
 import ./scenery { Scenery }
@@ -12,7 +12,8 @@ import ./windows { Beam, Lamplight, Windows }
 
 const view_box = "-60 -20 1320 740"
 
-pub view Stage(attempt: Crossing, told: Rumor?, is_caught: Bool) {
+pub view Stage(attempt: Crossing, aim: Aim) {
+  live is_caught = aim.is_spoiled_by(attempt)
   live neighbors = attempt.courtyard.neighbors
   live cloths = attempt.courtyard.sheets.map(sheet => sheet.cloth_at(attempt.phase))
 
@@ -24,20 +25,19 @@ pub view Stage(attempt: Crossing, told: Rumor?, is_caught: Bool) {
       </defs>
       <Windows neighbors={@neighbors} phase={attempt.phase}/>
       <Rope hauled={attempt.hauled}/>
-      <Sweethearts hauled={attempt.hauled} is_caught={is_caught}/>
+      <Sweethearts hauled={attempt.hauled} is_caught={@is_caught}/>
       for strand in Strand.all { <Paper attempt={attempt} strand={strand}/> }
       for neighbor in @neighbors key neighbor.who {
         <Beam neighbor={neighbor} cloths={@cloths} phase={attempt.phase}/>
       }
       <Giveaways attempt={attempt}/>
       for strand in Strand.all {
-        <Writing attempt={attempt} strand={strand} told={told}/>
+        <Writing attempt={attempt} strand={strand} aim={aim}/>
       }
       <Washing cloths={@cloths}/>
       <Whispers attempt={attempt}/>
-      for strand in Strand.all if attempt.has_arrived() {
-        is_won = told?.is_planted_by(attempt) else attempt.is_unseen(strand)
-        if is_won { <Flutter from={strand.peg(attempt.hauled)}/> }
+      for strand in Strand.all if aim.is_met_on(strand, attempt) {
+        <Flutter from={strand.peg(attempt.hauled)}/>
       }
     </svg>
   </div>

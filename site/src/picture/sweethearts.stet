@@ -53,7 +53,7 @@ view Expression(is_caught: Bool) {
   </g>
 }
 
-// Hearts fly up from a note that has arrived unseen, or in a rumor try, has planted the rumor.
+// Hearts fly up from a note that has done its part.
 pub view Flutter(from: Point) {
   for i in 0..7 {
     <g transform="translate({from.x} {from.y}) rotate({i * 3 % 7 * 16 - 48})">

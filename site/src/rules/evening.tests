@@ -80,7 +80,7 @@ test "an evening far in the future opens, and is fair" (later: u32, lead: Phase)
 }
 
 // A plain model of a rumor try, from the ticket's words. The rope is pressed and released by turns.
-fn plays_and_plants(courtyard: Courtyard, told: Rumor, turns: [Int]) -> Bool {
+fn plays_and_plants(courtyard: Courtyard, rumor: Rumor, turns: [Int]) -> Bool {
   var crossing = Crossing(courtyard, phase: turns[0].floor_mod(round))
   var now = turns[0], is_held = false
   while not crossing.has_arrived() {
@@ -90,8 +90,8 @@ fn plays_and_plants(courtyard: Courtyard, told: Rumor, turns: [Int]) -> Bool {
   }
 
   seen = crossing.glimpses.map(it => it.word.text.lower_ascii())
-  told.words.all(word => has_a_copy(seen, word))
-    and not told.secrets.any(word => has_a_copy(seen, word))
+  rumor.words.all(word => has_a_copy(seen, word))
+    and not rumor.secrets.any(word => has_a_copy(seen, word))
 }
 
 fn has_a_copy(seen: [Text], word: Str) -> Bool {
