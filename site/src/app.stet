@@ -42,22 +42,11 @@ claim before game.save_thimble(won) {
     and not game.is_demonstration
 }
 
-fn press(event: KeyEvent) {
-  // A key that's still down from the last haul mustn't press a button or begin the next one.
-  if event.repeat and event.key is " " | "Enter" {
-    event.prevent_default()
-  } else if event.key == " " and not game.shows_verdict {
-    event.prevent_default()
-    hands.hold(:key(event.key))
-  } else if event.key is "r" | "R" and not (event.ctrl or event.meta) {
-    game.start_over()
-  }
-}
+live space_hauls = not game.shows_verdict
 
-fn release(event: KeyEvent) {
-  // Some browsers press the focused button when Space comes up, even though it went down to haul.
-  if event.key == " " and hands.is_holding and not game.shows_verdict { event.prevent_default() }
-  hands.release(:key(event.key))
+fn press(event: KeyEvent) {
+  hands.press_key(event, @space_hauls)
+  if event.key is "r" | "R" and not (event.ctrl or event.meta) { game.start_over() }
 }
 
 table hint(aim: Aim, is_demonstration: Bool, tonight: Evening) -> Str {
@@ -68,7 +57,7 @@ table hint(aim: Aim, is_demonstration: Bool, tonight: Evening) -> Str {
 }
 
 view Page() {
-  <main id="top" on.keydown={press(event)} on.keyup={release(event)}>
+  <main id="top" on.keydown={press(event)} on.keyup={hands.release_key(event, @space_hauls)}>
     <Masthead/>
     <p class="hint" role="status">{hint(game.aim, game.is_demonstration, game.tonight)}</p>
     <div class="play">

@@ -1,7 +1,7 @@
 // What's under the picture: both notes at a size that can be read, the rope and the clock.
 import icons { Icon }
 import ../game
-import ../hands { Handle }
+import ../hands { HaulButton }
 import ../offers
 import ../rules/crossing { Crossing }
 import ../rules/line { Strand }
@@ -16,17 +16,10 @@ pub view Desk() {
     <NoteCard attempt={game.attempt} strand={:upper}/>
     <div class="controls">
       <div class="rope">
-        <Handle>
-          <button
-            id="haul"
-            class="primary"
-            class.held={game.is_hauling}
-            on.keydown.enter.prevent={if not event.repeat { hands.hold(:key(event.key)) }}
-          >
-            if game.is_demonstration { "Take my turn" } else { "Hold to haul" }
-            <kbd aria-hidden="true">"Space"</kbd>
-          </button>
-        </Handle>
+        <HaulButton id="haul" class="primary" class.held={game.is_hauling}>
+          if game.is_demonstration { "Take my turn" } else { "Hold to haul" }
+          <kbd aria-hidden="true">"Space"</kbd>
+        </HaulButton>
       </div>
       if @has_switch { <div class="rumor-switch"><RumorSwitch/></div> }
       match game.aim {

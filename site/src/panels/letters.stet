@@ -1,8 +1,8 @@
 // The correspondence so far, with what the courtyard made of it.
 import browser
 import icons { Icon }
-import widgets/dialog
 import ../game
+import ../hands { FreshPressDialog }
 import ../offers
 import ../rules/correspondence { Exchange }
 import ./masthead { ThimbleIcon, Winnings }
@@ -12,27 +12,10 @@ import ./sampler { Sampler }
 pub view Letters() {
   live exchanges = correspondence.exchanges(game.memories)
 
-  // A key or a finger that was already down when the letters opened does nothing in them.
-  var fresh_keys = Set<Text>()
-
-  fn ignore_if_held(event: KeyEvent) {
-    if not @fresh_keys.has(event.code) { event.prevent_default() }
-  }
-
-  fn ignore_held_fingers(element: HTMLElement) {
-    // A touch belongs to the element where it began, but its click goes to what's there as it ends.
-    document.on_touchend(event => {
-      if not element.contains(event.target?.as<Node>()) { event.prevent_default() }
-    })
-  }
-
-  <dialog.Dialog
+  <FreshPressDialog
     class="letters sheet-of-paper"
     aria-label="The letters"
     on.close={game.close_letters()}
-    on.keydown={if event.repeat { ignore_if_held(event) } else { @fresh_keys.add(event.code) }}
-    on.keyup={ignore_if_held(event)}
-    on.mount={ignore_held_fingers(element)}
   >
     <div class="heading">
       <h2>"The letters of Mira and Teo"</h2>
@@ -48,7 +31,7 @@ pub view Letters() {
       </p>
     }
     for exchange in @exchanges { <EveningPost exchange={exchange}/> }
-  </dialog.Dialog>
+  </FreshPressDialog>
 }
 
 view EveningPost(exchange: Exchange) {
