@@ -173,7 +173,7 @@ test "the offer, and then the longest rumor and its secret, fit the screen with 
 test "a thimble beside the longest title doesn't push the picture off a phone" {
   set_time_limit(3m)
   var saved = having_won(5)
-  saved.plant(5, rumor.Thimble { patches: [], outcome: "" })
+  saved.plant(5, rumor.Thimble { scraps: [], outcome: "" })
   tab = open_game(saved)
   tab.click("Earlier evening")
   for (width, height) in [(320, 568), (568, 320), (667, 375), (844, 390)] {

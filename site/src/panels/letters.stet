@@ -67,7 +67,7 @@ view EveningPost(exchange: Exchange) {
     }
     if exchange.memory.thimble is some(thimble) {
       <div class="planted">
-        <Sampler title="The rumor they planted" scraps={thimble.patches}/>
+        <Sampler title="The rumor they planted" scraps={thimble.scraps}/>
         <p class="outcome">{thimble.outcome}</p>
       </div>
     }

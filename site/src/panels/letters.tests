@@ -281,12 +281,9 @@ test "the entry of a planted rumor fits the narrowest phone" {
 test "so does every entry of a save with all the hearts and thimbles of 22 evenings" {
   set_time_limit(3m)
   var saved = album_of(22, Hearts { upper: true, lower: true, bell: true })
-  patches = [
-    Scrap { text: "scandalous", teller: :bruna },
-    Scrap { text: "accordion", teller: :pia },
-  ]
+  scraps = [Scrap { text: "scandalous", teller: :bruna }, Scrap { text: "accordion", teller: :pia }]
   for number in 1..=22 {
-    saved.plant(number, Thimble { patches, outcome: "It spreads." })
+    saved.plant(number, Thimble { scraps, outcome: "It spreads." })
   }
 
   tab = player.open_phone(saved, 320, 568)

@@ -67,8 +67,8 @@ test "planting a rumor wins the thimble however long it takes, and changes nothi
   expect tab.texts(css(".patch")) == ["stolen", "sock"]
   expect tab.texts(css(".afterword")) == [sock_outcome]
 
-  patches = [Scrap { text: "stolen", teller: :bruna }, Scrap { text: "sock", teller: :bruna }]
-  thimble = Thimble { patches, outcome: sock_outcome }
+  scraps = [Scrap { text: "stolen", teller: :bruna }, Scrap { text: "sock", teller: :bruna }]
+  thimble = Thimble { scraps, outcome: sock_outcome }
   expect saved(tab).evenings.values() == [Memory { ..before, thimble }]
 }
 

@@ -1,12 +1,12 @@
 // The gossip, sewn together from patches. Each word on a patch is in the color of whoever read it.
-import ../rules/gossip { Scrap }
+import ../rules/gossip { Patch, Scrap }
 
 pub view Sampler(title: Str, scraps: [Scrap]) {
   <Patchwork title={title} patches={gossip.patches(scraps)}/>
 }
 
 // A patch is blank if nobody read its word.
-pub view Patchwork(title: Str, patches: [List<Scrap>]) {
+pub view Patchwork(title: Str, patches: [Patch]) {
   <figure class="sampler">
     <figcaption>{title}</figcaption>
     <p>

@@ -19,7 +19,7 @@ pub view Tally(rumor: Rumor, attempt: Crossing) {
 }
 
 view Tag(word: Str, role: Role, attempt: Crossing) {
-  live is_read = rumor.patch(word, attempt) is not none
+  live is_read = rumor.first_reading(word, attempt) is not none
 
   <span class="word {role.name}" class.read={@is_read}>
     {word}

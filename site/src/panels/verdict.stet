@@ -1,7 +1,7 @@
 // How the evening went.
 import icons { Icon }
 import ../game
-import ../rules/gossip { Scrap }
+import ../rules/gossip
 import ../rules/hearts { Hearts }
 import ../rules/line { Strand }
 import ../rules/routine
@@ -64,15 +64,12 @@ view OrdinaryVerdict() {
 }
 
 view RumorVerdict(rumor: Rumor) {
-  patches: List<List<Scrap>> =
-    rumor.patches(game.attempt).map(it => if it is some(scrap) { [scrap] } else { [] })
-
   <Headline text={rumor_headline(game.is_success, game.aim.is_spoiled_by(game.attempt))}/>
   if game.is_success {
     <p class="thimbles"><ThimbleIcon/>"This evening's thimble is yours"</p>
   }
   <Notes/>
-  <Patchwork title="The rumor" patches={patches}/>
+  <Patchwork title="The rumor" patches={rumor.patches(game.attempt)}/>
   for i, slip in rumor.slips(game.attempt) key i {
     <p class="slip">
       <b style.color={slip.teller.color}>{slip.teller.title}</b>

@@ -30,16 +30,22 @@ test "a save from an earlier build still reads" {
     == Memory { hearts: Hearts { upper: true }, gossip: [Scrap { text: "on", teller: :bruna }] }
 }
 
+test "a thimble is read and written as earlier builds had it" {
+  text = `{"patches":[{"text":"sock","teller":"bruna","runs_on":false}],"outcome":"It spreads."}`
+  won = json.decode<Thimble>(text)
+  expect won.scraps == [Scrap { text: "sock", teller: :bruna }] and json.encode(won) == text
+}
+
 test "a thimble is kept from its first planting, whatever tries come after" {
-  first = Thimble { patches: [Scrap { text: "goat", teller: :nino }], outcome: "It eats a hat." }
-  second = Thimble { ..first, patches: [Scrap { text: "goat", teller: :pia }] }
+  first = Thimble { scraps: [Scrap { text: "goat", teller: :nino }], outcome: "It eats a hat." }
+  second = Thimble { ..first, scraps: [Scrap { text: "goat", teller: :pia }] }
   both = Hearts { upper: true, lower: true }
   var album = Album {}
   for number in [1, 2, 3, 99] { album.record(number, both, []) }
   for number in [1, 3, 99] { album.plant(number, first) }
   album.plant(1, second)
-  album.record(1, Hearts {}, second.patches)
-  expect album.memory(1) == Memory { hearts: both, gossip: second.patches, thimble: first }
+  album.record(1, Hearts {}, second.scraps)
+  expect album.memory(1) == Memory { hearts: both, gossip: second.scraps, thimble: first }
 
   // The 99th can't be reached.
   expect album.thimble_count() == 2

@@ -4,13 +4,16 @@ import ./cast { Resident }
 import ./courtyard { Courtyard }
 import ./crossing { Crossing, Glimpse }
 
-// A scrap that runs on shares its patch with the next. That's saved with it, so gossip keeps the
-// patches that it was first given.
+// One word, and who tells it. A scrap that runs on shares its patch with the next. That's saved
+// with it, so gossip keeps the patches that it was first given.
 pub data Scrap { text: Text, teller: Resident, runs_on: Bool = false }
 Scrap is Json
 
+// The scraps that are sewn onto one piece of cloth. Only a rumor has blank patches, with none.
+pub type Patch = List<Scrap>
+
 fn is_little(word: Str) -> Bool {
-  spoken(word).lower_ascii() is "a" | "the" | "my" | "your" | "at" | "in" | "of" | "on"
+  spelling(word) is "a" | "the" | "my" | "your" | "at" | "in" | "of" | "on"
 }
 
 // Where the word was written: in which note, Mira's first, and how far into it.
@@ -90,8 +93,7 @@ fn follows(next: Glimpse, glimpse: Glimpse, courtyard: Courtyard) -> Bool {
   place(next, courtyard) == (note, position + 1)
 }
 
-// The scraps that go on each patch.
-pub fn patches(scraps: [Scrap]) -> List<List<Scrap>> {
+pub fn patches(scraps: [Scrap]) -> List<Patch> {
   // No word is lost, added or moved, and none changes its teller.
   claim result.flat_map(patch => patch) == scraps
 
@@ -104,7 +106,7 @@ pub fn patches(scraps: [Scrap]) -> List<List<Scrap>> {
     every at in 0..patch.size - 1 { patch[at].runs_on }
   }
 
-  var sewn = List<List<Scrap>>(), patch = List<Scrap>()
+  var sewn = List<Patch>(), patch: Patch = []
   for i, scrap in scraps {
     invariant sewn.flat_map(it => it) + patch == scraps[..i]
       and (patch.is_empty() or i < scraps.size)
@@ -138,6 +140,9 @@ pub fn spoken(word: Str) -> Text {
     else => word
   }
 }
+
+// Words match by this, whichever note they're in.
+pub fn spelling(word: Str) -> Text { spoken(word).lower_ascii() }
 
 pub fn Scrap.spoken(self) -> Text {
   claim result == spoken(@text)

@@ -1,9 +1,10 @@
 // A rumor can be offered only once it comes with a fair way to plant it.
 import ./courtyard { Courtyard }
 import ./crossing { Crossing }
+import ./gossip { spelling }
 import ./line
 import ./routine { round, second }
-import ./rumor { Rumor, spelling }
+import ./rumor { Rumor }
 import ./safety { Checked, Plan }
 
 // Any one press or release may come this many ticks early or late.

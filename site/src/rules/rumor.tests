@@ -21,7 +21,7 @@ test "words match by spelling, whatever their capitals and closing punctuation" 
 test "a rumor is planted only on arrival, and is stitched in its own order" {
   expect dove.thimble(dangle([bruna, nino], "Dove! a", "b soup")) is none
   expect dove.thimble(deliver("Dove! a", "b soup")) == Thimble {
-    patches: [Scrap { text: "soup", teller: :nino }, Scrap { text: "dove", teller: :bruna }],
+    scraps: [Scrap { text: "soup", teller: :nino }, Scrap { text: "dove", teller: :bruna }],
     outcome: "Nobody stays to supper.",
   }
 }
@@ -30,13 +30,13 @@ test "two copies of one word go to its first reader, and don't make up for anoth
   crossing = deliver("dove", "Dove!")
   expect crossing.glimpses.map(it => (it.strand, it.reader.who))
     == [(:lower, :bruna), (:upper, :nino)]
-  expect dove.patches(crossing) == [none, Scrap { text: "dove", teller: :bruna }]
+  expect dove.patches(crossing) == [[], [Scrap { text: "dove", teller: :bruna }]]
   expect dove.thimble(crossing) is none
 }
 
 test "any secret spoils it, and each of its readers is named" {
   crossing = deliver("dove poison", "soup Poison!")
-  expect dove.patches(crossing).all(it => it is not none) and dove.thimble(crossing) is none
+  expect dove.patches(crossing).all(patch => patch.size == 1) and dove.thimble(crossing) is none
   expect dove.slips(crossing).map(it => it.teller) == [:nino, :bruna]
   expect not Rumor { ..dove, secrets: ["arsenic", "poison"] }.is_planted_by(crossing)
 }
