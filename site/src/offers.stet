@@ -7,11 +7,12 @@ import ./rules/story
 
 pub type Offer = unearned | checking | no_rumor | ready(Plot)
 
-var checked = Map<Int, Offer>()
+// What each finished check found, by its evening.
+var findings = Map<Int, Offer>()
 
 pub fn offer(number: Int) -> Offer {
   if not game.memories.memory(number).hearts.keeps_both() { return :unearned }
-  @checked.get(number) else :checking
+  @findings.get(number) else :checking
 }
 
 // The evenings whose entries in Letters are on the screen.
@@ -38,7 +39,7 @@ task check_rumors {
     found = await worker.run(() => check(number))
 
     // If the worker's script can't be loaded, a pause is better than no rumor.
-    @checked[number] = found else check(number)
+    @findings[number] = found else check(number)
   }
 }
 

@@ -2,6 +2,7 @@
 import json { Json }
 import ./gossip { Scrap }
 import ./hearts { Hearts }
+import ./line { Strand }
 import ./rumor { Thimble }
 
 // Hearts add up over every try. The gossip is from the last try that caused any, and the thimble is
@@ -82,19 +83,17 @@ pub fn Album.latest(self) -> Int {
   number
 }
 
-// Like the correspondence, this leaves out any evening in a save that can't be reached.
-pub fn Album.letter_count(self) -> Int {
-  var count = 0
-  for number in 1..=@latest() {
-    won = @memory(number).hearts
-    if won.upper { count += 1 }
-    if won.lower { count += 1 }
-  }
+// The evenings that have been reached and played, in order. A save that's been edited by hand may
+// name others, which count for nothing.
+pub fn Album.played(self) -> List<Int> {
+  latest = @latest()
+  @evenings.keys().filter(number => 1 <= number <= latest).sorted()
+}
 
-  count
+pub fn Album.letter_count(self) -> Int {
+  @played().sum(number => Strand.all.count(strand => @memory(number).hearts.keeps(strand)))
 }
 
 pub fn Album.thimble_count(self) -> Int {
-  latest = @latest()
-  @evenings.count((number, memory) => 1 <= number <= latest and memory.thimble is not none)
+  @played().count(number => @memory(number).thimble is not none)
 }

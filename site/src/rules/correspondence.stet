@@ -42,10 +42,7 @@ pub fn exchanges(album: Album) -> List<Exchange> {
 
   claim every i in 1..result.size { result[i - 1].number < result[i].number }
 
-  // A save that's been edited by hand may name evenings that can't be reached.
-  latest = album.latest()
-  numbers = album.evenings.keys().filter(number => 1 <= number <= latest)
-  numbers.sorted().map(number => {
+  album.played().map(number => {
     memory = album.memory(number)
     letters = Strand.all.map(strand => letter(number, strand, memory))
     Exchange {

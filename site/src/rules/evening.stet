@@ -1,4 +1,5 @@
 // Evenings are numbered from 1. This is the page's only source of courtyards.
+import ./building
 import ./ever_after
 import ./line { Strand }
 import ./note { Note }
@@ -6,21 +7,9 @@ import ./planner
 import ./plot { Plot }
 import ./plotter
 import ./safety { Checked }
-import ./story { Chapter }
-import ./building
+import ./story
 
 pub data Evening { number: Int, title: Text, hint: Text, afterword: Text, checked: Checked }
-
-fn stage(chapter: Chapter, number: Int) -> Evening {
-  checked = planner.solve(chapter.courtyard) else panic("a chapter has no safe crossing")
-  Evening {
-    number,
-    title: chapter.title,
-    hint: chapter.hint,
-    afterword: chapter.afterword,
-    checked,
-  }
-}
 
 pub fn Evening.new(number: Int) -> Evening {
   claim terminates
@@ -32,15 +21,27 @@ pub fn Evening.new(number: Int) -> Evening {
     result.checked.courtyard.note(strand) == note(number, strand)
   }
 
-  if story.chapters.get(number - 1) is some(chapter) { return stage(chapter, number) }
-
   Evening {
     number,
-    title: ever_after.title(number),
-    hint: "The wedding is in spring. Until then, there's a new courtyard every evening.",
+    title: title(number),
+    hint: hint(number),
     afterword: afterword(number),
-    checked: ever_after.invent(number),
+    checked: check_courtyard(number),
   }
+}
+
+fn check_courtyard(number: Int) -> Checked {
+  // Stating this a note at a time makes the proof of Evening.new quick.
+  claim result.courtyard.upper_note == note(number, :upper)
+  claim result.courtyard.lower_note == note(number, :lower)
+
+  chapter = story.chapters.get(number - 1) else return ever_after.invent(number)
+  planner.solve(chapter.courtyard) else panic("a chapter has no safe crossing")
+}
+
+fn hint(number: Int) -> Text {
+  story.chapters.get(number - 1)?.hint
+    else "The wedding is in spring. Until then, there's a new courtyard every evening."
 }
 
 // A title, an afterword or a note can be had without the work of inventing its courtyard.
