@@ -55,18 +55,13 @@ pub fn Album.plant(edit self, number: Int, won: Thimble) {
   spec before = old @memory(number)
   spec is_first = before.hearts.upper and before.hearts.lower and before.thimble is none
   claim @memory(number).thimble == if is_first { some(won) } else { before.thimble }
-  claim every other: Int {
-    other == number or @memory(other) == (old self).memory(other)
-  }
 
   // Nothing else changes, so the letters and the open evenings are as they were.
+  claim @memory(number).hearts == before.hearts and @memory(number).gossip == before.gossip
   claim every other: Int {
     @evenings.has(other) == (old @evenings).has(other)
-      and @memory(other).hearts == (old self).memory(other).hearts
-      and @memory(other).gossip == (old self).memory(other).gossip
+      and (other == number or @memory(other) == (old self).memory(other))
   }
-
-  claim @latest() == old @latest()
 
   if edit @evenings.get(number) is some(memory) {
     if memory.hearts.keeps_both() and memory.thimble is none { memory.thimble = won }

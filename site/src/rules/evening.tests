@@ -79,7 +79,8 @@ test "an evening far in the future opens, and is fair" (later: u32, lead: Phase)
   expect_a_perfect_demonstration(checked, lead)
 }
 
-// A plain model of a rumor try, from the ticket's words. The rope is pressed and released by turns.
+// A plain model of a rumor try, which shares no code with plot.stet or rumor.stet. The rope is
+// pressed and released by turns.
 fn plays_and_plants(courtyard: Courtyard, rumor: Rumor, turns: [Int]) -> Bool {
   var crossing = Crossing(courtyard, phase: turns[0].floor_mod(round))
   var now = turns[0], is_held = false

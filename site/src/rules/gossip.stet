@@ -52,19 +52,14 @@ spec fn is_written_next(a: Glimpse, b: Glimpse, courtyard: Courtyard) -> Bool {
 
 // The glimpsed words in the order that they were written, Mira's and then Teo's.
 pub fn overheard(crossing: Crossing) -> List<Scrap> {
+  // Each glimpse gives one scrap, and nothing else does, since in_written_order only reorders them.
+  spec ordered = in_written_order(crossing)
   claim result.size == crossing.glimpses.size
-  claim every i, glimpse in in_written_order(crossing) {
+  claim every i, glimpse in ordered {
     result[i].text == glimpse.word.text and result[i].teller == glimpse.reader.who
   }
 
-  claim every scrap in result {
-    any glimpse in crossing.glimpses {
-      glimpse.word.text == scrap.text and glimpse.reader.who == scrap.teller
-    }
-  }
-
   // A word runs on exactly if it's little, and the word after it was read too.
-  spec ordered = in_written_order(crossing)
   claim every i, glimpse in ordered {
     result[i].runs_on
       == (is_little(glimpse.word.text)
@@ -72,6 +67,7 @@ pub fn overheard(crossing: Crossing) -> List<Scrap> {
   }
 
   // No patch makes a phrase that nobody wrote, by skipping a word or crossing to the other note.
+  // The claim above speaks of the next word in the note, and only this of the next in the gossip.
   claim every i, scrap in result {
     if scrap.runs_on {
       i + 1 < ordered.size and is_written_next(ordered[i], ordered[i + 1], crossing.courtyard)

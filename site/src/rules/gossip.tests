@@ -68,7 +68,7 @@ test "a save that's been edited to end in mid-patch loses no word" {
   expect sampler([]).is_empty()
 }
 
-// The ticket's rule, worked out from the notes' own words.
+// A plain model of README.md's rule for little words, worked out from the notes' own words.
 fn plain_sampler(crossing: Crossing) -> List<Text> {
   var sewn = List<Text>()
   for strand in Strand.all {

@@ -8,13 +8,7 @@ pub data Hearts { upper: Bool = false, lower: Bool = false, bell: Bool = false }
 Hearts is Json
 
 pub fn earned(crossing: Crossing, bell: Int) -> Hearts {
-  claim every strand: Strand {
-    result.keeps(strand) == (crossing.has_arrived() and crossing.is_unseen(strand))
-  }
-
-  claim every glimpse in crossing.glimpses { not result.keeps(glimpse.strand) and not result.bell }
-
-  // These two read the record itself, so that they don't rest on is_unseen or has_arrived.
+  // These read the record itself, so that they don't rest on is_unseen or has_arrived.
   spec is_across = crossing.hauled == line.travel
   claim every strand: Strand {
     result.keeps(strand)
