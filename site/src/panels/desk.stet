@@ -3,17 +3,16 @@ import icons { Icon }
 import ../game
 import ../hands { HaulButton }
 import ../offers
-import ../rules/crossing { Crossing }
-import ../rules/line { Strand }
+import ../parts/note_card { NoteCard }
+import ../parts/rumor_offer { RumorSwitch }
 import ../rules/routine
-import ./planting { RumorSwitch }
 import ./tally { Tally }
 
 pub view Desk() {
   live has_switch = game.is_rumor_try or offers.offer(game.tonight.number) is not :unearned
 
   <div class="desk" class.has-switch={@has_switch}>
-    <NoteCard attempt={game.attempt} strand={:upper}/>
+    <NoteCard attempt={game.attempt} strand={:upper} aim={game.aim}/>
     <div class="controls">
       <div class="rope">
         <HaulButton id="haul" class="primary" class.held={game.is_hauling}>
@@ -27,7 +26,7 @@ pub view Desk() {
         :planting(plot) => <Tally rumor={plot.rumor} attempt={game.attempt}/>
       }
     </div>
-    <NoteCard attempt={game.attempt} strand={:lower}/>
+    <NoteCard attempt={game.attempt} strand={:lower} aim={game.aim}/>
   </div>
 }
 
@@ -38,26 +37,4 @@ view SupperClock() {
     <span class="elapsed">"{routine.seconds(game.attempt.elapsed)} s"</span>
     <span class="bell"><Icon name={icons.bell}/>"Supper bell at {bell / routine.second} s"</span>
   </p>
-}
-
-pub view NoteCard(attempt: Crossing, strand: Strand) {
-  read_count = attempt.glimpses.count(glimpse => glimpse.strand == strand)
-
-  <figure class="note-card {strand.name}">
-    <figcaption>
-      <span>"{strand.sender} to {strand.receiver}"</span>
-      <span role="status" class.leaked={read_count > 0}>
-        if read_count == 0 { "unseen" } else { "{read_count.with_noun("word", "words")} read" }
-      </span>
-    </figcaption>
-    <p>
-      for i, word in attempt.courtyard.note(strand).words key i {
-        role = game.aim.role(word.text)
-        <span class="word {role.name}">
-          if attempt.was_read(strand, word) { <mark>{word.text}</mark> } else { {word.text} }
-        </span>
-        " "
-      }
-    </p>
-  </figure>
 }

@@ -4,10 +4,10 @@ import icons { Icon }
 import ../game
 import ../hands { FreshPressDialog }
 import ../offers
+import ../parts/rumor_offer { RumorOffer }
+import ../parts/sampler { Sampler }
+import ../parts/winnings { ThimbleIcon, Winnings }
 import ../rules/correspondence { Exchange }
-import ./masthead { ThimbleIcon, Winnings }
-import ./planting { RumorOffer }
-import ./sampler { Sampler }
 
 pub view Letters() {
   live exchanges = correspondence.exchanges(game.memories)

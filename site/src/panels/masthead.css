@@ -2,11 +2,9 @@ header { display: grid; grid-template-columns: 1fr auto 1fr; gap: 0.2rem 0.5rem;
 h1 { margin: 0; font-size: 1.45rem; font-style: italic }
 h2 { margin: 0; font-size: 1.05rem; font-weight: normal; letter-spacing: 0 }
 
-.picker, .tools, .hearts, .thimble { display: flex; align-items: center }
+.picker, .tools { display: flex; align-items: center }
 .picker { gap: 0.4rem; border-radius: 2rem; background: #0003 }
 .tools { justify-content: end }
-.hearts { gap: 0.1rem }
-.thimble-icon { flex: none; width: 1.1em; fill: var(--lamp); stroke: #8a5f14; stroke-width: 1.5; stroke-linecap: round }
 .count { padding: 0.15rem 0.45rem; border-radius: 1rem; background: var(--thread); font-size: 0.8rem }
 
 button { border: 0; border-radius: 2rem; background: none; color: inherit }

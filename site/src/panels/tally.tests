@@ -1,5 +1,5 @@
 import test_tabs { css }
-import ../player { haul, begin_rumor_try, take_turns }
+import ../player { begin_rumor_try, haul, take_turns }
 import ../routes { stolen_sock }
 
 with test_tabs

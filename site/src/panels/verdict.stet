@@ -1,15 +1,15 @@
 // How the evening went.
 import icons { Icon }
 import ../game
+import ../parts/note_card { NoteCard }
+import ../parts/rumor_offer { RumorSwitch }
+import ../parts/sampler { Patchwork, Sampler, Tellers }
+import ../parts/winnings { ThimbleIcon }
 import ../rules/gossip
 import ../rules/hearts { Hearts }
 import ../rules/line { Strand }
 import ../rules/routine
 import ../rules/rumor { Rumor }
-import ./desk { NoteCard }
-import ./masthead { ThimbleIcon }
-import ./planting { RumorSwitch }
-import ./sampler { Patchwork, Sampler, Tellers }
 
 table headline(upper_is_kept: Bool, lower_is_kept: Bool) -> Str {
   true  | true  => "Nobody saw a thing"
@@ -87,7 +87,9 @@ view Headline(text: Str) {
 
 view Notes() {
   <div class="notes">
-    for strand in Strand.all { <NoteCard attempt={game.attempt} strand={strand}/> }
+    for strand in Strand.all {
+      <NoteCard attempt={game.attempt} strand={strand} aim={game.aim}/>
+    }
   </div>
 }
 

@@ -1,6 +1,7 @@
+// The offer of a rumor, and the try that it leads to.
 import json
 import test_tabs { BrowserTab, becomes_true, css, wait }
-import ../player { haul, open_game, begin_rumor_try, replay_won_evening, pegs, take_turns }
+import ../player { begin_rumor_try, haul, open_game, pegs, replay_won_evening, take_turns }
 import ../routes { only_stolen, stolen_and_his_sock, stolen_sock, unseen }
 import ../rules/album { Album, Memory }
 import ../rules/evening

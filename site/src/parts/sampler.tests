@@ -1,5 +1,5 @@
 import test_tabs { BoundingBox, BrowserTab, css, wait }
-import ../player { haul, open_game, begin_rumor_try, take_turns }
+import ../player { begin_rumor_try, haul, open_game, take_turns }
 import ../routes { burn_the_sock }
 import ../saves { reaching }
 
