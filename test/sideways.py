@@ -6,15 +6,18 @@ from support.browser import open_tab
 
 draw = random.Random(1)
 
+# The picture's width over its height, as site/src/picture/frame.stet should have it.
+SHAPE = 1320 / 740
+
 # The picture is as large as the room that's left for it, by either its height or its width.
-MEASURE = """
+MEASURE = f"""
   const [hint, picture, controls] = ['.hint', '.stage', '.controls']
     .map(selector => document.querySelector(selector).getBoundingClientRect());
-  return {
+  return {{
     is_clear: hint.bottom <= Math.min(picture.top, controls.top) && picture.right <= controls.left,
     is_large: picture.bottom > innerHeight - 8 || picture.right > controls.left - 16,
-    is_in_shape: Math.abs(picture.height - picture.width * 740 / 1320) < 1,
-  };
+    is_in_shape: Math.abs(picture.height - picture.width / {SHAPE}) < 1,
+  }};
 """
 
 

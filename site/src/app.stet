@@ -4,6 +4,7 @@ import ./panels/desk { Desk }
 import ./panels/letters { Letters }
 import ./panels/masthead { Masthead }
 import ./panels/verdict { Verdict }
+import ./picture/frame
 import ./picture/stage { Stage }
 import ./rules/aim { Aim }
 import ./rules/album { Album }
@@ -57,7 +58,12 @@ table hint(aim: Aim, is_demonstration: Bool, tonight: Evening) -> Str {
 }
 
 view Page() {
-  <main id="top" on.keydown={press(event)} on.keyup={hands.release_key(event, @space_hauls)}>
+  <main
+    id="top"
+    style.--picture-shape="{frame.width} / {frame.height}"
+    on.keydown={press(event)}
+    on.keyup={hands.release_key(event, @space_hauls)}
+  >
     <Masthead/>
     <p class="hint" role="status">{hint(game.aim, game.is_demonstration, game.tonight)}</p>
     <div class="play">

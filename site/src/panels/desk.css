@@ -1,3 +1,4 @@
+/* app.css has the rules for narrow and short windows. */
 .desk {
   display: grid;
   grid-template-columns: 1fr var(--controls-width, 15rem) 1fr;
@@ -37,21 +38,3 @@ kbd { border: 1px solid #fff7; background: none; box-shadow: none; color: inheri
 
 /* Some touch screens say that they can hover. */
 @media (hover: none), (any-pointer: coarse) { kbd { display: none } }
-
-@media (max-width: 44rem) {
-  .desk { grid-template-columns: 1fr }
-  .controls { order: 1 }
-  #haul { height: 4.2rem }
-}
-
-/* Where the controls are stacked, this goes last, away from the thumb that's hauling. */
-@media (max-width: 44rem), (max-height: 32rem) { .rumor-switch { order: 1 } }
-
-/* On a sideways phone the controls go beside the picture, in the grid that app.css lays out. */
-@media (max-height: 32rem) and (orientation: landscape) {
-  .desk { display: contents }
-  .desk::after { content: ""; grid-row: 3; height: 1px } /* This leaves a gap under the cards. */
-  .controls { grid-area: 1 / 3; align-self: safe center }
-  #haul { height: 2.9rem; padding-inline: 0; font-size: 1rem }
-  .clock { flex-direction: column; align-items: center; margin-inline: 0 }
-}

@@ -1,3 +1,4 @@
+/* app.css has the rules for narrow and short windows. */
 header { display: grid; grid-template-columns: 1fr auto 1fr; gap: 0.2rem 0.5rem; align-items: center }
 h1 { margin: 0; font-size: 1.45rem; font-style: italic }
 h2 { margin: 0; font-size: 1.05rem; font-weight: normal; letter-spacing: 0 }
@@ -13,11 +14,6 @@ button:disabled { opacity: 0.25 }
 
 @media (max-width: 58rem) {
   h1 { font-size: 1.1rem }
-}
-
-@media (max-width: 44rem) {
-  header { grid-template-columns: minmax(0, 1fr) auto }
-  .picker { order: 1; grid-column: 1 / -1; justify-content: space-between }
 }
 
 /* If the masthead were wider than the phone, it would push Letters off the screen too. */

@@ -1,3 +1,4 @@
+/* app.css has the rules for narrow and short windows. */
 .verdict {
   position: absolute;
   top: 0.6rem;
@@ -23,10 +24,6 @@ h2 { margin: 0; font-size: 1.7rem; font-style: italic; scroll-margin-top: 1rem }
 .slip { margin: 0 }
 .look { justify-self: center }
 .notes { display: grid; grid-template-columns: repeat(auto-fit, minmax(15rem, 1fr)); gap: 0.7rem }
-
-@media (max-width: 44rem) {
-  .verdict { top: 0; padding: 1rem }
-}
 
 @media (prefers-reduced-motion: no-preference) {
   .verdict { animation: drop-in 350ms ease-out }

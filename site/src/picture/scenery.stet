@@ -1,4 +1,5 @@
 // The parts of the courtyard that never change.
+import ./frame
 
 pub view Scenery() {
   <defs>
@@ -29,13 +30,13 @@ pub view Scenery() {
   <BackWall/>
   <House color="#3f6470"/>
   <g transform="translate(1200 0) scale(-1 1)"><House color="#a9743f"/></g>
-  <rect x="-60" y="690" width="1320" height="30" fill="url(#cobbles)"/>
+  <rect x={frame.left} y="690" width={frame.width} height="30" fill="url(#cobbles)"/>
   for x in [128, 1072] { <LemonTree x={x}/> }
   <Cat/>
 }
 
 view Skyline() {
-  <rect x="-60" y="-20" width="1320" height="80" fill="url(#sky)"/>
+  <rect x={frame.left} y={frame.top} width={frame.width} height="80" fill="url(#sky)"/>
   <circle cx="380" cy="34" r="32" fill="#ffe9b8"/>
   <path
     d="M60 40V20l50-16 50 16v6h40V10h12v16h70v14zM470 40V26h50a28 28 0 0 1 26-28v-10h4v10a28 28 0 0 1 26 28h70V14l40-12 40 12v26zM840 40V0l18-16 18 16v24h90V12l46-12 46 12v10h80v18z"

@@ -4,13 +4,14 @@ import ../rules/building { Floor }
 import ../rules/crossing { Crossing }
 import ../rules/line { Strand }
 import ./clothesline { Paper, Rope, Writing }
+import ./frame
 import ./laundry { Washing }
 import ./scenery { Scenery }
 import ./sweethearts { Flutter, Sweethearts }
 import ./whispers { Giveaways, Whispers }
 import ./windows { Beam, Lamplight, Windows }
 
-const view_box = "-60 -20 1320 740"
+const view_box = "{frame.left} {frame.top} {frame.width} {frame.height}"
 
 pub view Stage(attempt: Crossing, aim: Aim) {
   live is_caught = aim.is_spoiled_by(attempt)

@@ -133,13 +133,17 @@ test "each word that's read is traced from its reader's eye, and repeated at the
   expect most_at_once >= 2
 }
 
+// What the picture should show, in the rules' units. It isn't taken from frame.stet, which it
+// checks.
+const shown = BoundingBox { x: -60.0, y: -20.0, width: 1320.0, height: 740.0 }
+
 // Where the browser has laid out each match, in the rules' units.
 fn boxes(tab: BrowserTab, selector: Str) -> List<BoundingBox> {
-  frame = tab.bounding_box(css(".stage"))
-  scale = 1320.0 / frame.width
+  stage = tab.bounding_box(css(".stage"))
+  scale = shown.width / stage.width
   tab.bounding_boxes(css(selector)).map(box => BoundingBox {
-    x: (box.x - frame.x) * scale - 60.0,
-    y: (box.y - frame.y) * scale - 20.0,
+    x: (box.x - stage.x) * scale + shown.x,
+    y: (box.y - stage.y) * scale + shown.y,
     width: box.width * scale,
     height: box.height * scale,
   })

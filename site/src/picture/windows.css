@@ -1,3 +1,4 @@
+/* app.css has the rules for narrow and short windows. */
 text { text-anchor: middle; dominant-baseline: central }
 .name { fill: var(--cream); font-size: 13.5px }
 .dial { transform: translateX(-54px) rotate(-90deg) scale(1.15) }
@@ -24,12 +25,6 @@ text { text-anchor: middle; dominant-baseline: central }
 
 /* This starts faint even for shutters that stir again as soon as they've closed. */
 @keyframes kindle { from { fill-opacity: 0.13 } }
-
-/* On a small screen the names can't be read, so the dials take their room. */
-@media (max-width: 44rem), (max-height: 32rem) {
-  .name, .nameplate { display: none }
-  .dial { transform: rotate(-90deg) scale(1.9) }
-}
 
 @media (prefers-reduced-motion: no-preference) {
   .stirring .shutter { animation: rattle 110ms infinite alternate }
