@@ -19,6 +19,20 @@ test "a good crossing opens the next evening, and that outlasts a reload" {
   expect tab.count(css(".picker .won")) == 3
 }
 
+test "README.md's steps win the first evening, for anyone who sets out within a second" {
+  tab = open_game()
+  tab.press("r")
+  expect tab.count(css(".bruna.open")) == 1
+  wait(each(2.2s, 2.7s, 3.2s))
+  haul(tab, 3.5s)
+  expect tab.texts(css(".elapsed")) == ["3.5 s"]
+  wait(2.5s)
+  expect tab.texts(css(".elapsed")) == ["6.0 s"] and tab.count(css(".bruna.open")) == 0
+  haul(tab, 5s)
+  expect tab.is_visible("Nobody saw a thing") and tab.count(css(".prizes li.won")) == 3
+  expect tab.has_text(css(".prizes"), "Both unseen by the bell (9.5 of 10 s)")
+}
+
 test "a scandal opens nothing" {
   tab = open_game()
   haul(tab, 8.5s)

@@ -32,8 +32,7 @@ pub fn open_phone(saved: Album, width: Int, height: Int) -> BrowserTab {
   tab
 }
 
-// Goes back to an evening that has both notes' hearts and a word of gossip, and waits for its
-// offer.
+// Goes back to an evening with both notes' hearts and a word of gossip, and waits for its offer.
 pub fn replay_won_evening(number: Int) -> BrowserTab {
   tab = open_game(saves.having_won(number, gossip: [Scrap { text: "on", teller: :bruna }]))
   tab.click("Earlier evening")
